@@ -1,0 +1,17 @@
+# Notes
+
+## Open questions
+SPEC.md is a short brief, so these were decided here. The owner may want otherwise.
+
+- **May a transaction cite another's placeholder?** Yes, within one script. It can't commit until the other has, so two that cite each other can't commit until one drops its citation.
+- **What does a cancellation do?** It marks the deed, which keeps its number, pages and wording. Citations of it stand, and new deeds may cite it.
+- **Do numbers start again in a new volume?** No. Pages do.
+- **What if a deed is longer than a whole volume?** Its transaction can't commit.
+
+## Rules that must always hold
+1. The deeds in each book are numbered 1, 2, 3 and so on, with no gaps or repeats, whatever work was abandoned.
+2. A deed lies within one volume, on pages of its own, and a new volume opens only when a deed won't fit.
+3. Once a deed has a number, its number, pages and wording never change, even if it's cancelled.
+4. A transaction that still cites a rolled-back placeholder can't commit.
+5. Every citation names the deed that the clerk meant.
+6. A transaction is in the register whole or not at all, and a number that was shown to anyone survives a kill or a power cut.
