@@ -1,0 +1,60 @@
+// All that the office has committed. It changes only by entries, which are what the journal saves.
+import ./book { Book, Deed, DeedId }
+import ./position { Pages }
+
+pub type Entry = book(NewBook) | commit(Commit)
+
+pub data NewBook { name: Text, volume_pages: Pages }
+pub data Commit { transaction: Text, deeds: List<Deed> }
+
+// An entry that can't come next. Only a bug or a forged journal makes one.
+pub table Misfit | message: Str {
+  repeated_book  | "opens a book again"
+  unknown_book   | "has a deed for a book that isn't open"
+  out_of_place   | "has a deed that doesn't come next in its book"
+  unknown_deed   | "names a deed that doesn't exist"
+}
+
+pub type Register { pub readonly books: Map<Text, Book> = Map() }
+  // No book is lost or resized, and no deed is removed, moved or reworded.
+  claim every method { keeps_deeds((old self).books, @books) }
+
+spec fn keeps_deeds(before: Map<Text, Book>, after: Map<Text, Book>) -> Bool {
+  every name, was in before {
+    after.get(name) is some(now)
+      and now.volume_pages == was.volume_pages
+      and now.deeds.size >= was.deeds.size
+      and every i in 0..was.deeds.size { now.deeds[i] == was.deeds[i] }
+  }
+}
+
+pub fn Register.new() -> Register { Register {} }
+
+pub fn Register.deed(self, id: DeedId) -> read Deed? { (try @books.get(id.book)).deed(id.number) }
+
+// After a failure the register may hold part of the entry, so don't go on using it.
+pub fn Register.apply(edit self, entry: Entry) {
+  match entry {
+    :book(new_book) => @open_book(new_book)
+    :commit(commit) => @add_deeds(commit)
+  }
+}
+
+fn Register.open_book(edit self, new_book: NewBook) {
+  if @books.has(new_book.name) { fail Misfit.repeated_book }
+  @books[new_book.name] = Book.new(new_book.volume_pages)
+}
+
+fn Register.add_deeds(edit self, commit: Commit) {
+  for deed in commit.deeds {
+    edit book = @books.get(deed.book) else fail Misfit.unknown_book
+    if not book.add(deed) { fail Misfit.out_of_place }
+  }
+
+  // This comes last, since a deed may cite a later one in the same commit.
+  for deed in commit.deeds {
+    for phrase in deed.wording {
+      if phrase is :citation(id) and @deed(id) is none { fail Misfit.unknown_deed }
+    }
+  }
+}

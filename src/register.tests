@@ -1,0 +1,38 @@
+import ./position { Position }
+
+fn with_sales() -> Register {
+  var register = Register.new()
+  register.apply(:book(NewBook { name: "sales", volume_pages: 10 }))
+  register
+}
+
+// A deed of one page, which cites the sale with the number `cited`.
+fn deed_citing(book: Str, number: Int, cited: Int) -> Deed {
+  Deed {
+    book,
+    position: Position { number, volume: 1, first_page: number, last_page: number },
+    wording: [:citation(DeedId { book: "sales", number: cited })],
+  }
+}
+
+fn commit_of(deeds: List<Deed>) -> Entry { :commit(Commit { transaction: "elm", deeds }) }
+
+test "the deeds of a commit may cite each other" {
+  var register = with_sales()
+  register.apply(commit_of([deed_citing("sales", 1, 2), deed_citing("sales", 2, 1)]))
+
+  expect register.deed(DeedId { book: "sales", number: 2 }) == deed_citing("sales", 2, 1)
+  expect register.deed(DeedId { book: "wills", number: 2 }) is none
+}
+
+test "an entry that can't come next is refused" {
+  (entry, misfit) = each(
+    (Entry.book(NewBook { name: "sales", volume_pages: 20 }), Misfit.repeated_book),
+    (commit_of([deed_citing("wills", 1, 1)]), Misfit.unknown_book),
+    (commit_of([deed_citing("sales", 2, 2)]), Misfit.out_of_place),
+    (commit_of([deed_citing("sales", 1, 2)]), Misfit.unknown_deed),
+  )
+
+  var register = with_sales()
+  expect register.apply(entry) fails failure and failure == misfit
+}
