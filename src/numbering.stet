@@ -1,0 +1,173 @@
+// Turns a transaction's drafts into deeds, at the moment that it commits. It changes nothing, so a
+// refusal uses up no numbers.
+import ./book { Deed, DeedId, Phrase }
+import ./position { Pages, Position, page_count }
+import ./register { Register }
+import ./transaction { Draft, DraftPhrase, Placeholder }
+
+// What the placeholders of each transaction that has ended became. One that was rolled back is
+// none.
+pub type Outcomes = Map<Text, List<DeedId?>>
+
+pub type Fault =
+  | unknown_book(Text)
+  | too_long(pages: Pages, volume_pages: Pages)
+  | unknown_deed(DeedId)
+  | unnumbered(Placeholder)
+
+// `draft` is the number of the placeholder whose draft has the fault.
+pub data BadDraft { draft: Int, fault: Fault }
+
+// The deed has the draft's book and length, and the number after those of the book's committed
+// deeds and of the earlier drafts for it that weren't rolled back.
+spec fn is_placed(register: Register, drafts: [Draft?], index: Int, deed: Deed?) -> Bool {
+  if index < 0 or index >= drafts.size { return false }
+  draft = drafts[index] else return deed is none
+  deed is some(placed)
+    and placed.book == draft.book
+    and page_count(placed.position) == draft.pages
+    and register.books.get(draft.book) is some(book)
+    and placed.position.number == book.deeds.size + count_in(drafts[..index], draft.book) + 1
+}
+
+spec fn count_in(drafts: [Draft?], book: Str) -> Int {
+  drafts.count(slot => slot is some(draft) and draft.book == book)
+}
+
+// Words stay as they are, and a citation names the deed that its placeholder became.
+spec fn is_filled_in(
+  drafted: DraftPhrase,
+  filled: Phrase,
+  outcomes: Outcomes,
+  transaction: Str,
+  own: [DeedId?],
+) -> Bool {
+  match drafted {
+    :words(words) => filled is :words(kept) and kept == words
+    :deed(id) => filled is :citation(kept) and kept == id
+    :placeholder(cited) => filled is :citation(id)
+      and if cited.transaction == transaction {
+        became(own, cited.number, id)
+      } else {
+        outcomes.get(cited.transaction) is some(ids) and became(ids, cited.number, id)
+      }
+  }
+}
+
+spec fn became(ids: [DeedId?], placeholder: Int, id: DeedId) -> Bool {
+  1 <= placeholder <= ids.size and ids[placeholder - 1] == id
+}
+
+// Returns the deed for each draft, at the same index.
+pub fn number_drafts(
+  register: Register,
+  outcomes: Outcomes,
+  transaction: Str,
+  drafts: [Draft?],
+) -> List<Deed?> {
+  claim if succeeds {
+    result.size == drafts.size
+      and every i in 0..drafts.size { is_placed(register, drafts, i, result[i]) }
+  }
+
+  claim if succeeds {
+    every i in 0..drafts.size {
+      if drafts[i] is some(draft) {
+        result[i] is some(deed)
+          and deed.wording.size == draft.wording.size
+          and every j in 0..draft.wording.size {
+            is_filled_in(draft.wording[j], deed.wording[j], outcomes, transaction, ids_of(result))
+          }
+      }
+    }
+  }
+
+  var deeds = place(register, drafts)
+  citable = Citable { register, outcomes, transaction, own: ids_of(deeds) }
+  for index, slot in drafts {
+    draft = slot else continue
+    edit deed = deeds[index] else panic("every draft was placed")
+    deed.wording = citable.fill_in(draft.wording) catch fault {
+      fail BadDraft { draft: index + 1, fault }
+    }
+  }
+
+  deeds
+}
+
+pub fn ids_of(deeds: [Deed?]) -> List<DeedId?> { deeds.map(slot => slot.map(deed => deed.id())) }
+
+// Gives each draft its position, but no wording yet, since it may cite a later draft.
+fn place(register: Register, drafts: [Draft?]) -> List<Deed?> {
+  claim if succeeds {
+    result.size == drafts.size
+      and every i in 0..drafts.size { is_placed(register, drafts, i, result[i]) }
+  }
+
+  var deeds = List<Deed?>(), last_positions = Map<Text, Position>()
+  for index, slot in drafts {
+    invariant deeds.size == index
+    invariant every i in 0..index { is_placed(register, drafts, i, deeds[i]) }
+    invariant every name, book in register.books {
+      (last_positions.get(name) else book.last_position()).number
+        == book.deeds.size + count_in(drafts[..index], name)
+    }
+
+    draft = slot else {
+      deeds.push(none)
+      continue
+    }
+
+    book = register.books.get(draft.book)
+      else fail BadDraft { draft: index + 1, fault: :unknown_book(draft.book) }
+    previous = last_positions.get(draft.book) else book.last_position()
+    position = previous.next(draft.pages, book.volume_pages)
+      else fail BadDraft { draft: index + 1, fault: :too_long(draft.pages, book.volume_pages) }
+
+    last_positions[draft.book] = position
+    deeds.push(Deed { book: draft.book, position, wording: [] })
+  }
+
+  deeds
+}
+
+// All that the drafts of one transaction may cite. `own` is what its placeholders are to become.
+type Citable {
+  register: read Register,
+  outcomes: read Outcomes,
+  transaction: Str,
+  own: List<DeedId?>,
+}
+
+fn Citable.fill_in(self, wording: [DraftPhrase]) -> List<Phrase> {
+  claim if succeeds {
+    result.size == wording.size and every j in 0..wording.size {
+      is_filled_in(wording[j], result[j], @outcomes, @transaction, @own)
+    }
+  }
+
+  var phrases = List<Phrase>()
+  for phrase in wording {
+    phrases.push(match phrase {
+      :words(words) => :words(words)
+      :deed(id) => if @register.deed(id) is none {
+        fail Fault.unknown_deed(id)
+      } else {
+        :citation(id)
+      }
+      :placeholder(cited) => :citation(@deed_for(cited) else fail Fault.unnumbered(cited))
+    })
+  }
+
+  phrases
+}
+
+fn Citable.deed_for(self, cited: Placeholder) -> DeedId? {
+  ids = if cited.transaction == @transaction {
+    @own[..]
+  } else {
+    (try @outcomes.get(cited.transaction))[..]
+  }
+
+  if 1 <= cited.number <= ids.size { ids[cited.number - 1] } else { none }
+}
