@@ -1,0 +1,104 @@
+// The transactions of one script. Any number of them may be open at once.
+import ./book { DeedId }
+import ./numbering { Outcomes }
+import ./register { Commit, Register }
+import ./transaction { Draft, Placeholder, Transaction }
+
+// A step that makes no sense at this point in the script.
+pub type Misstep =
+  | name_in_use(transaction: Text)
+  | not_open(transaction: Text)
+  | no_draft(Placeholder)
+  | no_savepoint(Text)
+
+pub type Session { pub readonly open: Map<Text, Transaction> = Map(), ended: Outcomes = Map() }
+  claim every name, _ in @open { not @ended.has(name) }
+  // Nothing brings back a placeholder that was rolled back.
+  claim every method {
+    every placeholder: Placeholder {
+      if (old self).is_rolled_back(placeholder) { @is_rolled_back(placeholder) }
+    }
+  }
+
+pub fn Session.new() -> Session { Session {} }
+
+pub fn Session.is_rolled_back(self, placeholder: Placeholder) -> Bool {
+  number = placeholder.number
+  if @open.get(placeholder.transaction) is some(transaction) {
+    1 <= number <= transaction.drafts.size and transaction.drafts[number - 1] is none
+  } else {
+    @ended.get(placeholder.transaction) is some(ids)
+      and 1 <= number <= ids.size
+      and ids[number - 1] is none
+  }
+}
+
+// A name can't be used twice, or a citation of an old placeholder could find a new draft.
+pub fn Session.begin(edit self, name: Str) {
+  if @open.has(name) or @ended.has(name) { fail Misstep.name_in_use(name) }
+  @open[name] = Transaction.new()
+}
+
+pub fn Session.draft(edit self, name: Str, draft: Draft) -> Placeholder {
+  edit transaction = @open.get(name) else fail Misstep.not_open(name)
+  Placeholder { transaction: name, number: transaction.add(draft) }
+}
+
+pub fn Session.revise(edit self, placeholder: Placeholder, draft: Draft) {
+  name = placeholder.transaction
+  edit transaction = @open.get(name) else fail Misstep.not_open(name)
+  if not transaction.revise(placeholder.number, draft) { fail Misstep.no_draft(placeholder) }
+}
+
+pub fn Session.set_savepoint(edit self, name: Str, savepoint: Str) {
+  edit transaction = @open.get(name) else fail Misstep.not_open(name)
+  transaction.set_savepoint(savepoint)
+}
+
+pub fn Session.roll_back_to(edit self, name: Str, savepoint: Str) {
+  edit transaction = @open.get(name) else fail Misstep.not_open(name)
+  if not transaction.roll_back_to(savepoint) { fail Misstep.no_savepoint(savepoint) }
+}
+
+// Ends the transaction, and rolls back all of its placeholders.
+pub fn Session.roll_back(edit self, name: Str) {
+  claim if succeeds {
+    (old self).open.get(name) is some(transaction) and every number in 1..=transaction.drafts.size {
+      @is_rolled_back(Placeholder { transaction: name, number })
+    }
+  }
+
+  transaction = @open.swap_remove(name) else fail Misstep.not_open(name)
+  @ended[name] = List<DeedId?>.filled(transaction.drafts.size, none)
+}
+
+// `placeholders` has the placeholder of each of the commit's deeds.
+pub data Receipt { commit: Commit, placeholders: List<Placeholder> }
+
+// Ends the transaction, and returns the commit for the caller to add to the register.
+pub fn Session.commit(edit self, name: Str, register: Register) -> Receipt {
+  claim if (old self).cites_rolled_back(name) { fails }
+
+  // A transaction that's refused stays open, so that it can be mended.
+  claim if fails { identical(self, old self) }
+
+  transaction = @open.get(name) else fail Misstep.not_open(name)
+  slots = numbering.number_drafts(register, @ended, name, transaction.drafts)
+  _ = @open.swap_remove(name)
+  @ended[name] = numbering.ids_of(slots)
+
+  var receipt = Receipt { commit: Commit { transaction: name, deeds: [] }, placeholders: [] }
+  for index, slot in slots {
+    receipt.commit.deeds.push(slot else continue)
+    receipt.placeholders.push(Placeholder { transaction: name, number: index + 1 })
+  }
+
+  receipt
+}
+
+spec fn Session.cites_rolled_back(self, name: Str) -> Bool {
+  @open.get(name) is some(transaction) and any slot in transaction.drafts {
+    slot is some(draft)
+      and any phrase in draft.wording { phrase is :placeholder(cited) and @is_rolled_back(cited) }
+  }
+}
