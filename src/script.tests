@@ -1,0 +1,57 @@
+fn step_in(line: Str) -> Step? {
+  if parse(line) is some(:step("elm", step)) { step } else { none }
+}
+
+test "blank lines and comments are skipped" {
+  expect parse(each("", " \t", "# elm: begin", "  #")) is none
+}
+
+test "each statement is read" {
+  deed = Draft { book: "Käufe", pages: 3, wording: [:words("A  sale #4")] }
+
+  expect parse("book sales 100") == :book(NewBook { name: "sales", volume_pages: 100 })
+  expect step_in("  elm:\tbegin ") == :begin
+  expect step_in("elm: draft  Käufe 3  A  sale #4") == :draft(deed)
+  expect step_in("elm: revise #2 Käufe 3 A  sale #4") == :revise(2, deed)
+  expect step_in("elm: revise elm#2 Käufe 3 A  sale #4") == :revise(2, deed)
+  expect step_in("elm: savepoint a") == :savepoint("a")
+  expect step_in("elm: rollback a") == :roll_back_to("a")
+  expect step_in("elm: rollback") == :roll_back
+  expect step_in("elm: commit") == :commit
+}
+
+test "wording has citations and doubled braces" {
+  expect step_in(`elm: draft sales 1 {#1}{oak#2} é {{#3}} {{{sales/4}}}`) is some(:draft(draft))
+    and draft.wording == [
+      :placeholder(Placeholder { transaction: "elm", number: 1 }),
+      :placeholder(Placeholder { transaction: "oak", number: 2 }),
+      :words(` é {#3} {`),
+      :deed(DeedId { book: "sales", number: 4 }),
+      :words(`}`),
+    ]
+}
+
+test "a mistyped citation is refused" {
+  wording = each(`{#1`, `#1}`, `{}`, `{1}`, `{#0}`, `{#-1}`, `{/1}`, `{a b#1}`, `{sales/}`, `{é`)
+  expect parse("elm: draft sales 1 {wording}") fails BadSyntax(bad)
+    and bad.expected.starts_with("a citation")
+}
+
+test "a mistake says what was expected" {
+  (line, expected) = each(
+    ("begin", "book, or a transaction's name and a colon"),
+    (": begin", "book, or a transaction's name and a colon"),
+    ("elm:", "begin, draft, revise, savepoint, rollback or commit"),
+    ("elm: commit now", "the end of the line"),
+    ("elm: savepoint", "the name of a savepoint"),
+    ("book a/b 10", "the name of a book"),
+    ("book sales 0", "a number of pages, from 1 up"),
+    ("book sales 9223372036854775808", "a number of pages, from 1 up"),
+    ("elm: draft sales 3", "the deed's wording"),
+    ("elm: revise oak#1 sales 3 A sale", "one of this transaction's placeholders, such as #1"),
+  )
+
+  expect parse(line) fails BadSyntax(bad) and bad.expected == expected
+}
+
+expect parse([0xff]) fails BadSyntax { expected: "UTF-8 text" }
