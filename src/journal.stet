@@ -1,0 +1,126 @@
+// The office's two files. `journal` has a line for each record, which begins with the checksum of
+// that record and all before it. `head` says where the committed lines end.
+//
+// A record is committed when the new head is renamed into place. So a line past the head is what a
+// crash left, and a bad line before it is damage. Without a head, a damaged last line would look
+// like a torn one, and its numbers would be given out again.
+import crc
+import io
+import json { Json }
+
+data Head { size: Size, checksum: u32 }
+Head is Json { is_saved = true }
+
+const empty = Head { size: 0, checksum: 0 }
+
+pub type Unreadable = no_office | damaged(reason: Text)
+
+// How far this run has read.
+pub type Journal { folder: Path, end: Head = empty, line_count: Size = 0 }
+
+// Keeps other runs out until it's dropped. The journal was read to its end when the turn began.
+pub unique type Turn { _lock: io.Lock }
+
+pub fn Journal.new(folder: Path) -> Journal { Journal { folder } }
+
+// Makes an empty journal, unless the folder has one already.
+pub fn create(folder: Path) {
+  io.make_folders(folder)
+  _lock = io.lock("{folder}/")
+  if read_head(folder) is none {
+    _ = io.open_to_write("{folder}/journal")
+    io.save("{folder}/head", json.encode(empty))
+  } else {
+    io.sync(folder)  // Whoever made it may have been killed before this.
+  }
+}
+
+// Passes `replay` each record that's been committed since this run last looked.
+pub fn Journal.read<E>(edit self, replay: fn([u8]) fails E) {
+  _lock = lock(@folder, shared: true)
+  @catch_up(replay)
+}
+
+// Like `read`, but then lets this run append.
+pub fn Journal.take_turn<E>(edit self, replay: fn([u8]) fails E) -> Turn {
+  turn = Turn { _lock: lock(@folder, shared: false) }
+  @catch_up(replay)
+  turn
+}
+
+// The record is durable when this returns. After a failure, it may or may not be committed.
+pub fn Journal.append(edit self, take _turn: Turn, record: Str) {
+  require not record.has('\n')
+
+  checksum = crc.crc32c(@end.checksum, record)
+  line = "{prefix(checksum)}{record}\n"
+  end = Head { size: @end.size + line.size, checksum }
+
+  file = io.open_to_write("{@folder}/journal", create: false)
+  if file.size() > @end.size { file.resize(@end.size) }
+  file.write_at(@end.size, line)
+  file.sync()
+  io.save("{@folder}/head", json.encode(end))
+
+  @end = end
+  @line_count += 1
+}
+
+fn lock(folder: Path, shared: Bool) -> io.Lock {
+  io.lock("{folder}/", shared: shared) catch io.Error { reason: :missing, .. } {
+    fail Unreadable.no_office
+  }
+}
+
+// Returns none if the folder has neither a head nor any records.
+fn read_head(folder: Path) -> Head? {
+  saved = io.read("{folder}/head") catch io.Error { reason: :missing, .. } {
+    if io.stat("{folder}/journal") is some(stat) and stat.size > 0 {
+      fail Unreadable.damaged("the head is missing")
+    }
+
+    return none
+  }
+
+  json.decode_saved<Head>(saved) catch _ { fail Unreadable.damaged("the head can't be read") }
+}
+
+fn Journal.catch_up<E>(edit self, replay: fn([u8]) fails E) {
+  head = read_head(@folder) else fail Unreadable.no_office
+  file = io.open("{@folder}/journal")
+  if file.size() < head.size { fail Unreadable.damaged("the journal has lost its end") }
+
+  // A writer may have been killed between its rename and its sync. Nobody may see its numbers while
+  // a power cut could still take them back.
+  if head != @end { io.sync(@folder) }
+
+  var reader = file.reader(at: @end.size)
+  while @end.size < head.size {
+    (record, end) = read_record(edit reader, @end)
+      else fail Unreadable.damaged("line {@line_count + 1} of the journal fails its checksum")
+    replay(record)
+    @end = end
+    @line_count += 1
+  }
+
+  if @end != head {
+    fail Unreadable.damaged("the head doesn't match the journal")
+  }
+
+  // A crash leaves at most one line past the head, so a second shows that the first was committed.
+  if read_record(edit reader, head) is some((_, end))
+      and read_record(edit reader, end) is not none {
+    fail Unreadable.damaged("the head is older than the journal")
+  }
+}
+
+// Returns the record that follows `previous` and where it ends, or none if there's no valid one.
+fn read_record(edit reader: io.Reader, previous: Head) -> (List<u8>, Head)? {
+  line = try reader.read_until('\n')
+  record = try line.cut(' ').1
+  checksum = crc.crc32c(previous.checksum, record)
+  if not line.starts_with(prefix(checksum)) { return none }
+  (record, Head { size: previous.size + line.size + 1, checksum })
+}
+
+fn prefix(checksum: u32) -> Text { "{Int(checksum).hex(8)} " }
