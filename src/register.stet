@@ -1,8 +1,10 @@
 // All that the office has committed. It changes only by entries, which are what the journal saves.
+import json { Json }
 import ./book { Book, Deed, DeedId }
 import ./position { Pages }
 
 pub type Entry = book(NewBook) | commit(Commit)
+pub Entry is Json { is_saved = true }
 
 pub data NewBook { name: Text, volume_pages: Pages }
 pub data Commit { transaction: Text, deeds: List<Deed> }

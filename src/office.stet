@@ -1,0 +1,36 @@
+// The register on disk. Each entry is one record of the journal. It holds the numbers and pages
+// that were given out, so reading it never works them out afresh.
+import io
+import json
+import ./journal { Journal, Unreadable }
+import ./register { Entry, Register }
+
+// The write failed, and it isn't known whether the entry was committed.
+pub data Unconfirmed { cause: io.Error }
+
+pub type Office { journal: Journal, pub readonly register: Register }
+
+pub fn open(folder: Path) -> Office {
+  var journal = Journal.new(folder), register = Register.new()
+  journal.read(record => replay(edit register, record))
+  Office { journal, register }
+}
+
+// Shows `decide` the latest register, and saves the entry that it returns, while other runs wait.
+// Unless the failure is `decide`'s own, don't use the office after one.
+pub fn Office.change<E>(edit self, decide: fn(Register) -> Entry? fails E) {
+  turn = @journal.take_turn(record => replay(edit @register, record))
+  entry = decide(@register) else return
+
+  // This comes first so that the journal never gets an entry that the next run would refuse.
+  @register.apply(entry) catch misfit { panic("a new entry {misfit.message}") }
+  @journal.append(turn, json.encode(entry)) catch cause { fail Unconfirmed { cause } }
+}
+
+fn replay(edit register: Register, record: [u8]) {
+  entry = json.decode_saved<Entry>(record) catch e {
+    fail Unreadable.damaged("an entry can't be read: {e}")
+  }
+
+  register.apply(entry) catch misfit { fail Unreadable.damaged("an entry {misfit.message}") }
+}
