@@ -4,6 +4,7 @@ import io
 import system
 import ./display
 import ./journal { Unreadable }
+import ./listing
 import ./office { Unconfirmed }
 import ./runner { Refused, Runner }
 import ./script { BadSyntax }
@@ -13,6 +14,7 @@ import ./session { Misstep }
 type Command =
   | init(office: cli.File)                          // make an empty office
   | run(office: cli.File, script: cli.FileOrDash?)  // run a script, or standard input
+  | register(office: cli.File, book: Text?)         // print one book, or all of them
 
 Command is cli.Cli
 
@@ -42,6 +44,7 @@ fn run(command: Command) -> u8 {
   match command {
     :init(folder) => journal.create(folder.path())
     :run(folder, file) => return run_script(folder.path(), file?.path())
+    :register(folder, book) => print_register(folder.path(), book)
   }
 
   0
@@ -72,6 +75,19 @@ fn run_script(folder: Path, script_path: Path?) -> u8 {
 
   for name in runner.open_transactions() { io.write_stdout("{name}: abandoned\n") }
   exit_code
+}
+
+fn print_register(folder: Path, only: Text?) {
+  opened = office.open(folder)
+  books = opened.register.books
+  names = if only is some(name) { [name] } else { books.keys().sorted() }
+  io.with_stdout(
+    add => for index, name in names {
+      book = books.get(name) else fail Mistake { message: "there's no book named {name}" }
+      if index > 0 { add("\n") }
+      listing.write_book(opened.register, name, book, add)
+    }
+  )
 }
 
 fn explain(misstep: Misstep) -> Text {

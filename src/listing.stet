@@ -1,0 +1,35 @@
+// The printed register, which accounts for every number and every page up to the last deed.
+import io
+import printf
+import ./book { Book, Deed }
+import ./display
+import ./register { Register }
+
+pub fn write_book(register: Register, name: Str, book: Book, add: fn([u8]) fails io.Error) {
+  deeds = book.deeds.size.with_noun("deed", "deeds")
+  add("Book {name}: {deeds}, in {display.volume_size(book.volume_pages)}\n")
+
+  for index, deed in book.deeds {
+    at = deed.position
+    if at.first_page == 1 { add("Volume {at.volume}\n") }
+    pages = display.page_span(at.first_page, at.last_page)
+    add("  No. {at.number}, {pages}: {wording(register, deed)}\n")
+
+    ends_volume = book.deeds.get(index + 1) is some(next) and next.position.volume != at.volume
+    if ends_volume and at.last_page < book.volume_pages {
+      add("  Left blank: {display.page_span(at.last_page + 1, book.volume_pages)}\n")
+    }
+  }
+}
+
+fn wording(register: Register, deed: Deed) -> Text {
+  var text = ""
+  for phrase in deed.wording {
+    text.add(match phrase {
+      :words(words) => printf.replace_control_chars(words)
+      :citation(id) => display.citation(register.deed(id) else panic("a cited deed exists"))
+    })
+  }
+
+  text
+}
