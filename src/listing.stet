@@ -14,6 +14,9 @@ pub fn write_book(register: Register, name: Str, book: Book, add: fn([u8]) fails
     if at.first_page == 1 { add("Volume {at.volume}\n") }
     pages = display.page_span(at.first_page, at.last_page)
     add("  No. {at.number}, {pages}: {wording(register, deed)}\n")
+    if register.cancellations.get(deed.id()) is some(reason) {
+      add("    CANCELLED: {printf.replace_control_chars(reason)}\n")
+    }
 
     ends_volume = book.deeds.get(index + 1) is some(next) and next.position.volume != at.volume
     if ends_volume and at.last_page < book.volume_pages {

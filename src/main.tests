@@ -176,3 +176,32 @@ test "a deed's wording can't write over the lines around it" with scenarios {
     expect run_command("register office").stdout.ends_with("p. 1: a\u{fffd}\u{fffd}[Ab\n")
   })
 }
+
+test "a cancelled deed keeps its number and its pages" with scenarios {
+  with_office(() => {
+    expect play(["elm: begin", "elm: draft sales 4 Elm Street", "elm: commit"]).exit_code == 0
+    cancels = play([
+      "cancel sales/1 Not signed",
+      "cancel sales/1 Not signed",
+      "cancel sales/1 Lost",
+      "cancel sales/2 Lost",
+    ])
+    expect cancels.exit_code == 1
+    expect cancels.stdout.lines() == [
+      "sales/1 is cancelled",
+      "sales/1 is cancelled",
+      "line 3 refused: sales/1 is already cancelled, for another reason",
+      "line 4 refused: sales/2 doesn't exist",
+    ]
+
+    expect play(["oak: begin", `oak: draft sales 4 Replaces {sales/1}`, "oak: commit"]).exit_code
+      == 0
+    expect run_command("register office") == answers([
+      "Book sales: 2 deeds, in volumes of 10 pages",
+      "Volume 1",
+      "  No. 1, pp. 1-4: Elm Street",
+      "    CANCELLED: Not signed",
+      "  No. 2, pp. 5-8: Replaces sales/1 (vol. 1, pp. 1-4)",
+    ])
+  })
+}

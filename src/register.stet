@@ -3,23 +3,32 @@ import json { Json }
 import ./book { Book, Deed, DeedId }
 import ./position { Pages }
 
-pub type Entry = book(NewBook) | commit(Commit)
+pub type Entry = book(NewBook) | commit(Commit) | cancel(Cancellation)
 pub Entry is Json { is_saved = true }
 
 pub data NewBook { name: Text, volume_pages: Pages }
 pub data Commit { transaction: Text, deeds: List<Deed> }
+pub data Cancellation { deed: DeedId, reason: Text }
 
 // An entry that can't come next. Only a bug or a forged journal makes one.
-pub table Misfit | message: Str {
-  repeated_book  | "opens a book again"
-  unknown_book   | "has a deed for a book that isn't open"
-  out_of_place   | "has a deed that doesn't come next in its book"
-  unknown_deed   | "names a deed that doesn't exist"
+pub table Misfit        | message: Str {
+  repeated_book         | "opens a book again"
+  unknown_book          | "has a deed for a book that isn't open"
+  out_of_place          | "has a deed that doesn't come next in its book"
+  unknown_deed          | "names a deed that doesn't exist"
+  repeated_cancellation | "cancels a deed again"
 }
 
-pub type Register { pub readonly books: Map<Text, Book> = Map() }
+pub type Register {
+  pub readonly books: Map<Text, Book> = Map(),
+  pub readonly cancellations: Map<DeedId, Text> = Map(),
+}
   // No book is lost or resized, and no deed is removed, moved or reworded.
   claim every method { keeps_deeds((old self).books, @books) }
+  // A cancellation is final.
+  claim every method {
+    every id, reason in (old self).cancellations { @cancellations.get(id) == reason }
+  }
 
 spec fn keeps_deeds(before: Map<Text, Book>, after: Map<Text, Book>) -> Bool {
   every name, was in before {
@@ -39,6 +48,7 @@ pub fn Register.apply(edit self, entry: Entry) {
   match entry {
     :book(new_book) => @open_book(new_book)
     :commit(commit) => @add_deeds(commit)
+    :cancel(cancellation) => @cancel(cancellation)
   }
 }
 
@@ -59,4 +69,10 @@ fn Register.add_deeds(edit self, commit: Commit) {
       if phrase is :citation(id) and @deed(id) is none { fail Misfit.unknown_deed }
     }
   }
+}
+
+fn Register.cancel(edit self, cancellation: Cancellation) {
+  if @deed(cancellation.deed) is none { fail Misfit.unknown_deed }
+  if @cancellations.has(cancellation.deed) { fail Misfit.repeated_cancellation }
+  @cancellations[cancellation.deed] = cancellation.reason
 }

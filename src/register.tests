@@ -36,3 +36,13 @@ test "an entry that can't come next is refused" {
   var register = with_sales()
   expect register.apply(entry) fails failure and failure == misfit
 }
+
+test "only a deed that exists can be cancelled, and only once" {
+  var register = with_sales()
+  cancel = Entry.cancel(Cancellation { deed: DeedId { book: "sales", number: 1 }, reason: "Void" })
+  expect register.apply(cancel) fails Misfit.unknown_deed
+
+  register.apply(commit_of([deed_citing("sales", 1, 1)]))
+  register.apply(cancel)
+  expect register.apply(cancel) fails Misfit.repeated_cancellation
+}

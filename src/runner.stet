@@ -3,7 +3,7 @@
 import ./display
 import ./numbering { BadDraft }
 import ./office { Office }
-import ./register { Entry, NewBook }
+import ./register { Cancellation, Entry, NewBook }
 import ./script { Statement, Step }
 import ./session { Session }
 import ./transaction { Placeholder }
@@ -19,6 +19,7 @@ pub fn Runner.new(take office: Office) -> Runner { Runner { office, session: Ses
 pub fn Runner.run(edit self, statement: Statement) -> Text {
   match statement {
     :book(new_book) => @open_book(new_book)
+    :cancel(cancellation) => @cancel(cancellation)
     :step(transaction, step) => "{transaction}: {@take_step(transaction, step)}"
   }
 }
@@ -37,6 +38,21 @@ fn Runner.open_book(edit self, new_book: NewBook) -> Text {
   })
 
   "book {name} has {display.volume_size(volume_pages)}"
+}
+
+fn Runner.cancel(edit self, cancellation: Cancellation) -> Text {
+  name = display.deed_id(cancellation.deed)
+  @office.change(register => {
+    if register.deed(cancellation.deed) is none { fail Refused { reason: "{name} doesn't exist" } }
+    earlier = register.cancellations.get(cancellation.deed) else return Entry.cancel(cancellation)
+    if earlier != cancellation.reason {
+      fail Refused { reason: "{name} is already cancelled, for another reason" }
+    }
+
+    none
+  })
+
+  "{name} is cancelled"
 }
 
 fn Runner.take_step(edit self, name: Str, step: Step) -> Text {

@@ -1,10 +1,10 @@
 // Reads the lines of a script. README.md describes the language.
 import ./book { DeedId }
 import ./position { Pages }
-import ./register { NewBook }
+import ./register { Cancellation, NewBook }
 import ./transaction { Draft, DraftPhrase, Placeholder }
 
-pub type Statement = book(NewBook) | step(transaction: Text, Step)
+pub type Statement = book(NewBook) | cancel(Cancellation) | step(transaction: Text, Step)
 
 pub type Step =
   | begin
@@ -43,15 +43,27 @@ fn Words.next(edit self) -> Text {
   word
 }
 
+fn Words.remainder(edit self, expected: Str) -> Text {
+  if @rest.is_empty() { fail BadSyntax { expected } }
+  text = copy @rest
+  @rest = ""
+  text
+}
+
 fn Words.statement(edit self) -> Statement {
   first = @next()
   if first == "book" {
     return :book(NewBook { name: @name("a book"), volume_pages: @pages() })
   }
 
+  if first == "cancel" {
+    deed = parse_deed_id(@next()) else fail BadSyntax { expected: "a deed, such as sales/1" }
+    return :cancel(Cancellation { deed, reason: @remainder("a reason") })
+  }
+
   transaction = first.strip_suffix(":") else ""
   if not is_name(transaction) {
-    fail BadSyntax { expected: "book, or a transaction's name and a colon" }
+    fail BadSyntax { expected: "book, cancel, or a transaction's name and a colon" }
   }
 
   :step(transaction, @step(transaction))
@@ -91,10 +103,7 @@ fn Words.own_placeholder(edit self, transaction: Str) -> Int {
 fn Words.draft(edit self, transaction: Str) -> Draft {
   book = @name("a book")
   pages = @pages()
-  if @rest.is_empty() { fail BadSyntax { expected: "the deed's wording" } }
-  wording = parse_wording(@rest, transaction)
-  @rest = ""
-  Draft { book, pages, wording }
+  Draft { book, pages, wording: parse_wording(@remainder("the deed's wording"), transaction) }
 }
 
 fn is_name(word: Str) -> Bool {

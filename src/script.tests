@@ -10,6 +10,8 @@ test "each statement is read" {
   deed = Draft { book: "Käufe", pages: 3, wording: [:words("A  sale #4")] }
 
   expect parse("book sales 100") == :book(NewBook { name: "sales", volume_pages: 100 })
+  expect parse("cancel sales/2 Not signed")
+    == :cancel(Cancellation { deed: DeedId { book: "sales", number: 2 }, reason: "Not signed" })
   expect step_in("  elm:\tbegin ") == :begin
   expect step_in("elm: draft  Käufe 3  A  sale #4") == :draft(deed)
   expect step_in("elm: revise #2 Käufe 3 A  sale #4") == :revise(2, deed)
@@ -39,11 +41,13 @@ test "a mistyped citation is refused" {
 
 test "a mistake says what was expected" {
   (line, expected) = each(
-    ("begin", "book, or a transaction's name and a colon"),
-    (": begin", "book, or a transaction's name and a colon"),
+    ("begin", "book, cancel, or a transaction's name and a colon"),
+    (": begin", "book, cancel, or a transaction's name and a colon"),
     ("elm:", "begin, draft, revise, savepoint, rollback or commit"),
     ("elm: commit now", "the end of the line"),
     ("elm: savepoint", "the name of a savepoint"),
+    ("cancel elm#1 Void", "a deed, such as sales/1"),
+    ("cancel sales/1 ", "a reason"),
     ("book a/b 10", "the name of a book"),
     ("book sales 0", "a number of pages, from 1 up"),
     ("book sales 9223372036854775808", "a number of pages, from 1 up"),
