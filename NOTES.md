@@ -3,6 +3,7 @@
 ## Open questions
 SPEC.md is a short brief, so these were decided here. The owner may want otherwise.
 
+- **What if a script is run again after a kill?** A clerk who was cut off can't know whether the last commit was saved, and a duplicate deed could never be removed. So a committed transaction's name is taken for good: the same deeds get the same numbers back, and other deeds are refused.
 - **May a transaction cite another's placeholder?** Yes, within one script. It can't commit until the other has, so two that cite each other can't commit until one drops its citation.
 - **What does a cancellation do?** It marks the deed, which keeps its number, pages and wording. Citations of it stand, and new deeds may cite it.
 - **Do numbers start again in a new volume?** No. Pages do.
@@ -15,3 +16,4 @@ SPEC.md is a short brief, so these were decided here. The owner may want otherwi
 4. A transaction that still cites a rolled-back placeholder can't commit.
 5. Every citation names the deed that the clerk meant.
 6. A transaction is in the register whole or not at all, and a number that was shown to anyone survives a kill or a power cut.
+7. Running a script again never enters a deed twice.

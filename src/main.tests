@@ -205,3 +205,46 @@ test "a cancelled deed keeps its number and its pages" with scenarios {
     ])
   })
 }
+
+test "running a script again gives the same numbers and enters nothing twice" with scenarios {
+  elm = ["elm: begin", `elm: draft sales 4 See {#2}`, "elm: draft sales 1 Cellar", "elm: commit"]
+  oak = ["oak: begin", `oak: draft sales 1 See {elm#2}`, "oak: commit"]
+  with_office(() => {
+    expect play(elm).exit_code == 0
+    again = play(elm[..] + oak)
+
+    expect again.exit_code == 0
+    expect again.stdout.lines()[3..6] == [
+      "elm: already committed 2 deeds",
+      "  elm#1 is sales/1 (vol. 1, pp. 1-4)",
+      "  elm#2 is sales/2 (vol. 1, p. 5)",
+    ]
+    expect run_command("register office").stdout
+      .ends_with("No. 3, p. 6: See sales/2 (vol. 1, p. 5)\n")
+  })
+}
+
+test "other deeds can't be committed under a name that's taken" with scenarios {
+  first = `elm: draft sales 4 See {#2}`
+  second = "elm: draft sales 1 Cellar"
+  drafts = each(
+    "",
+    "{first}\n{second}\n{second}",
+    "{first}\nelm: draft sales 2 Cellar",
+    "{first}\nelm: draft loans 1 Cellar",
+    "{first}\nelm: draft sales 1 Attic",
+    "{first.replace("#2", "#1")}\n{second}",
+  )
+
+  with_office(() => {
+    expect play(["book loans 10", "elm: begin", first, second, "elm: commit"]).exit_code == 0
+    before = run_command("register office")
+    again = play(["elm: begin", drafts, "elm: commit"])
+
+    expect again.exit_code == 1
+    expect again.stdout.ends_with(
+      "refused: elm is already committed, with other deeds\nelm: abandoned\n"
+    )
+    expect run_command("register office") == before
+  })
+}

@@ -34,6 +34,27 @@ spec fn count_in(drafts: [Draft?], book: Str) -> Int {
   drafts.count(slot => slot is some(draft) and draft.book == book)
 }
 
+spec fn has_wordings(
+  drafts: [Draft?],
+  deeds: [Deed?],
+  outcomes: Outcomes,
+  transaction: Str,
+) -> Bool {
+  deeds.size == drafts.size and every i in 0..drafts.size {
+    if drafts[i] is some(draft) {
+      deeds[i] is some(deed)
+        and deed.wording.size == draft.wording.size
+        and every j in 0..draft.wording.size {
+          is_filled_in(draft.wording[j], deed.wording[j], outcomes, transaction, own_ids(deeds))
+        }
+    }
+  }
+}
+
+spec fn own_ids(deeds: [Deed?]) -> [DeedId?] {
+  deeds.map(slot => slot.map(deed => DeedId { book: deed.book, number: deed.position.number }))
+}
+
 // Words stay as they are, and a citation names the deed that its placeholder became.
 spec fn is_filled_in(
   drafted: DraftPhrase,
@@ -70,29 +91,43 @@ pub fn number_drafts(
       and every i in 0..drafts.size { is_placed(register, drafts, i, result[i]) }
   }
 
-  claim if succeeds {
-    every i in 0..drafts.size {
-      if drafts[i] is some(draft) {
-        result[i] is some(deed)
-          and deed.wording.size == draft.wording.size
-          and every j in 0..draft.wording.size {
-            is_filled_in(draft.wording[j], deed.wording[j], outcomes, transaction, ids_of(result))
-          }
-      }
-    }
+  claim if succeeds { has_wordings(drafts, result, outcomes, transaction) }
+
+  with_wordings(place(register, drafts), register, outcomes, transaction, drafts)
+}
+
+// For a transaction that an earlier run committed as `committed`, returns the deed for each draft,
+// or none if those deeds aren't what these drafts say.
+pub fn match_drafts(
+  register: Register,
+  outcomes: Outcomes,
+  transaction: Str,
+  drafts: [Draft?],
+  committed: [DeedId],
+) -> List<Deed?>? {
+  claim if succeeds and result is some(deeds) {
+    deeds.size == drafts.size
+      and every i in 0..drafts.size { (deeds[i] is none) == (drafts[i] is none) }
+      and has_wordings(drafts, deeds, outcomes, transaction)
   }
 
-  var deeds = place(register, drafts)
-  citable = Citable { register, outcomes, transaction, own: ids_of(deeds) }
-  for index, slot in drafts {
-    draft = slot else continue
-    edit deed = deeds[index] else panic("every draft was placed")
-    deed.wording = citable.fill_in(draft.wording) catch fault {
-      fail BadDraft { draft: index + 1, fault }
+  var deeds = List<Deed?>(), matched = 0
+  for slot in drafts {
+    draft = slot else {
+      deeds.push(none)
+      continue
     }
+
+    deed = register.deed(try committed.get(matched)) else panic("a committed deed exists")
+    pages = deed.position.last_page - deed.position.first_page + 1
+    if deed.book != draft.book or pages != draft.pages { return none }
+    deeds.push(deed)
+    matched += 1
   }
 
-  deeds
+  if matched < committed.size { return none }
+  filled = with_wordings(deeds, register, outcomes, transaction, drafts)
+  if filled == deeds { filled } else { none }
 }
 
 pub fn ids_of(deeds: [Deed?]) -> List<DeedId?> { deeds.map(slot => slot.map(deed => deed.id())) }
@@ -126,6 +161,34 @@ fn place(register: Register, drafts: [Draft?]) -> List<Deed?> {
 
     last_positions[draft.book] = position
     deeds.push(Deed { book: draft.book, position, wording: [] })
+  }
+
+  deeds
+}
+
+// Gives each deed the wording of its draft, with the citations filled in.
+fn with_wordings(
+  take deeds: List<Deed?>,
+  register: Register,
+  outcomes: Outcomes,
+  transaction: Str,
+  drafts: [Draft?],
+) -> List<Deed?> {
+  require deeds.size == drafts.size
+  claim if succeeds { has_wordings(drafts, result, outcomes, transaction) }
+  claim if succeeds {
+    every i in 0..drafts.size {
+      result[i]?.book == (old deeds)[i]?.book and result[i]?.position == (old deeds)[i]?.position
+    }
+  }
+
+  citable = Citable { register, outcomes, transaction, own: ids_of(deeds) }
+  for index, slot in drafts {
+    draft = slot else continue
+    edit deed = deeds[index] else panic("every draft was placed")
+    deed.wording = citable.fill_in(draft.wording) catch fault {
+      fail BadDraft { draft: index + 1, fault }
+    }
   }
 
   deeds

@@ -13,6 +13,7 @@ pub data Cancellation { deed: DeedId, reason: Text }
 // An entry that can't come next. Only a bug or a forged journal makes one.
 pub table Misfit        | message: Str {
   repeated_book         | "opens a book again"
+  repeated_commit       | "commits a transaction again"
   unknown_book          | "has a deed for a book that isn't open"
   out_of_place          | "has a deed that doesn't come next in its book"
   unknown_deed          | "names a deed that doesn't exist"
@@ -22,6 +23,7 @@ pub table Misfit        | message: Str {
 pub type Register {
   pub readonly books: Map<Text, Book> = Map(),
   pub readonly cancellations: Map<DeedId, Text> = Map(),
+  pub readonly commits: Map<Text, List<DeedId>> = Map(),  // by the transaction's name
 }
   // No book is lost or resized, and no deed is removed, moved or reworded.
   claim every method { keeps_deeds((old self).books, @books) }
@@ -58,6 +60,9 @@ fn Register.open_book(edit self, new_book: NewBook) {
 }
 
 fn Register.add_deeds(edit self, commit: Commit) {
+  if @commits.has(commit.transaction) { fail Misfit.repeated_commit }
+  @commits[commit.transaction] = commit.deeds.map(deed => deed.id())
+
   for deed in commit.deeds {
     edit book = @books.get(deed.book) else fail Misfit.unknown_book
     if not book.add(deed) { fail Misfit.out_of_place }

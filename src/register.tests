@@ -46,3 +46,9 @@ test "only a deed that exists can be cancelled, and only once" {
   register.apply(cancel)
   expect register.apply(cancel) fails Misfit.repeated_cancellation
 }
+
+test "a transaction is committed only once" {
+  var register = with_sales()
+  register.apply(commit_of([deed_citing("sales", 1, 1)]))
+  expect register.apply(commit_of([deed_citing("sales", 2, 1)])) fails Misfit.repeated_commit
+}

@@ -5,7 +5,7 @@ import ./numbering { BadDraft }
 import ./office { Office }
 import ./register { Cancellation, Entry, NewBook }
 import ./script { Statement, Step }
-import ./session { Session }
+import ./session { NameTaken, Session }
 import ./transaction { Placeholder }
 
 // The statement changed nothing, and the script can go on.
@@ -79,7 +79,13 @@ fn Runner.take_step(edit self, name: Str, step: Step) -> Text {
       @session.roll_back(name)
       "rolled back"
     }
-    :commit => @commit(name) catch BadDraft(bad) { fail Refused { reason: @explain(name, bad) } }
+    :commit => @commit(name) catch failure {
+      match failure {
+        BadDraft(bad) => fail Refused { reason: @explain(name, bad) }
+        NameTaken(_) => fail Refused { reason: "{name} is already committed, with other deeds" }
+        else => fail failure
+      }
+    }
   }
 }
 
@@ -87,14 +93,15 @@ fn Runner.commit(edit self, name: Str) -> Text {
   var report = ""
   @office.change(register => {
     receipt = @session.commit(name, register)
-    report = "committed {receipt.placeholders.size.with_noun("deed", "deeds")}"
+    verb = if receipt.is_repeat { "already committed" } else { "committed" }
+    report = "{verb} {receipt.placeholders.size.with_noun("deed", "deeds")}"
     for index, deed in receipt.commit.deeds {
       report.add(
         "\n  {display.placeholder(receipt.placeholders[index])} is {display.citation(deed)}"
       )
     }
 
-    Entry.commit(receipt.commit)
+    if receipt.is_repeat { none } else { Entry.commit(receipt.commit) }
   })
 
   report

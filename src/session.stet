@@ -72,10 +72,15 @@ pub fn Session.roll_back(edit self, name: Str) {
   @ended[name] = List<DeedId?>.filled(transaction.drafts.size, none)
 }
 
-// `placeholders` has the placeholder of each of the commit's deeds.
-pub data Receipt { commit: Commit, placeholders: List<Placeholder> }
+// `placeholders` has the placeholder of each of the commit's deeds. A repeat is in the register
+// already.
+pub data Receipt { commit: Commit, placeholders: List<Placeholder> = [], is_repeat: Bool }
 
-// Ends the transaction, and returns the commit for the caller to add to the register.
+// The register has other deeds under the transaction's name.
+pub data NameTaken {}
+
+// Ends the transaction, and returns the commit for the caller to add to the register. A clerk who
+// was cut off can't know whether a commit was saved, so repeating one gives the same numbers.
 pub fn Session.commit(edit self, name: Str, register: Register) -> Receipt {
   claim if (old self).cites_rolled_back(name) { fails }
 
@@ -83,11 +88,22 @@ pub fn Session.commit(edit self, name: Str, register: Register) -> Receipt {
   claim if fails { identical(self, old self) }
 
   transaction = @open.get(name) else fail Misstep.not_open(name)
-  slots = numbering.number_drafts(register, @ended, name, transaction.drafts)
+  earlier = register.commits.get(name)
+  slots = if earlier is some(committed) {
+    numbering.match_drafts(register, @ended, name, transaction.drafts, committed)
+      else fail NameTaken {}
+  } else {
+    numbering.number_drafts(register, @ended, name, transaction.drafts)
+  }
+
   _ = @open.swap_remove(name)
   @ended[name] = numbering.ids_of(slots)
 
-  var receipt = Receipt { commit: Commit { transaction: name, deeds: [] }, placeholders: [] }
+  var receipt = Receipt {
+    commit: Commit { transaction: name, deeds: [] },
+    is_repeat: earlier is not none,
+  }
+
   for index, slot in slots {
     receipt.commit.deeds.push(slot else continue)
     receipt.placeholders.push(Placeholder { transaction: name, number: index + 1 })
