@@ -1,5 +1,9 @@
 // These tests run the real main on a simulated machine.
-import server/scenarios { CommandResult, run_command, write_file }
+import tasks
+import server/scenarios {
+  CommandResult, becomes_true, check_all_or_nothing, check_concurrent, power_loss, run_command,
+  start_command, write_file,
+}
 
 // The office starts with the book `sales`, whose volumes have ten pages.
 fn with_office(scene: fn()) {
@@ -246,5 +250,88 @@ test "other deeds can't be committed under a name that's taken" with scenarios {
       "refused: elm is already committed, with other deeds\nelm: abandoned\n"
     )
     expect run_command("register office") == before
+  })
+}
+
+// Each of these is saved as a script that makes one change. The office already has sales/1.
+table Change | script: Str {
+  book       | "book wills 5"
+  elm        | "elm: begin\nelm: draft sales 3 See \{#2}\nelm: draft sales 7 Cellar\nelm: commit"
+  oak        | "oak: begin\noak: draft sales 2 See \{sales/1}\noak: commit"
+  cancel     | "cancel sales/1 Not signed"
+}
+
+fn with_scripts(scene: fn()) {
+  with_office(() => {
+    expect play(["yew: begin", "yew: draft sales 2 Yew Court", "yew: commit"]).exit_code == 0
+    for change in Change.all { write_file(change.name, change.script) }
+    scene()
+  })
+}
+
+test "whatever fails, a change is made whole or not at all" with scenarios {
+  change = each(Change.book, Change.elm, Change.cancel)
+  with_scripts(() => check_all_or_nothing("run office {change.name}", reads: ["register office"]))
+}
+
+test "whatever fails, a new office can be finished" with scenarios {
+  scenarios.run(main, autostart: false, () => {
+    check_all_or_nothing("init office", reads: ["register office"])
+  })
+}
+
+test "two commands at once act as if one ran after the other" with scenarios {
+  first = each("run office elm", "register office")
+  second =
+    each("run office elm", "run office oak", "run office cancel", "register office", "init office")
+  with_scripts(() => check_concurrent(first, second, reads: ["register office"]))
+}
+
+test "a clerk who is still drafting holds nobody up" with scenarios {
+  with_scripts(() => {
+    slow = start_command("run office")
+    slow.type_text("ash: begin\nash: draft sales 1 Ash Lane\n")
+    expect becomes_true(1s, () => slow.stdout().ends_with("drafted ash#1\n"))
+    expect run_command("run office oak").stdout.ends_with("oak#1 is sales/2 (vol. 1, pp. 3-4)\n")
+
+    slow.type_text("ash: commit\n")
+    slow.close_input()
+    expect slow.wait_for_exit(1s) == 0
+    expect slow.stdout().ends_with("ash#1 is sales/3 (vol. 1, p. 5)\n")
+  })
+}
+
+test "a number that anyone has seen survives whatever fails" with scenarios {
+  with_scripts(() => {
+    told = simulate(() => run_command("run office elm")).stdout
+    seen = run_command("register office")
+    expect seen.exit_code == 0
+    if told.contains("committed") { expect seen.stdout.contains("No. 3, pp. 1-7: Cellar") }
+
+    // If the cut took elm's numbers back, oak would now get one of them.
+    power_loss()
+    expect run_command("run office oak").exit_code == 0
+    power_loss()
+    now = run_command("register office").stdout.lines()[1..].join("\n")
+    expect now.starts_with(seen.stdout.lines()[1..].join("\n"))
+    expect now.ends_with("See sales/1 (vol. 1, pp. 1-2)")
+  })
+}
+
+test "clerks who are cut off and start again enter each deed once" with scenarios {
+  clerks = ["run office elm", "run office oak", "run office cancel"]
+  with_scripts(() => {
+    first_tries = simulate(() => tasks.map_index(clerks.size, i => run_command(clerks[i])))
+    for index, clerk in clerks {
+      again = run_command(clerk)
+      expect again.exit_code == 0
+      for line in first_tries[index].stdout.lines() {
+        if line.contains(" is ") { expect again.stdout.contains(line) }
+      }
+    }
+
+    power_loss()
+    printed = run_command("register office").stdout
+    expect printed.starts_with("Book sales: 4 deeds") and printed.contains("CANCELLED")
   })
 }
