@@ -52,6 +52,11 @@ pub fn Journal.take_turn<E>(edit self, replay: fn([u8]) fails E) -> Turn {
 pub fn Journal.append(edit self, take _turn: Turn, record: Str) {
   require not record.has('\n')
 
+  // The head never gets ahead of what's on the disk.
+  claim before io.save(_, _, _) { io.File.sync returned _ }
+  claim before io.File.write_at(_, _, _) { not io.File.sync called }
+  claim if succeeds { io.save returned _ }
+
   checksum = crc.crc32c(@end.checksum, record)
   line = "{prefix(checksum)}{record}\n"
   end = Head { size: @end.size + line.size, checksum }

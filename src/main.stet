@@ -25,6 +25,15 @@ const exit_trouble: u8 = 3
 // Something that the user has to correct.
 data Mistake { message: Text }
 
+// Every change to an office goes through the journal.
+claim never uses files except [
+  files.read,
+  journal.create,
+  journal.Journal.read,
+  journal.Journal.take_turn,
+  journal.Journal.append,
+]
+
 fn main() -> u8 {
   command = cli.read<Command>("deeds") catch e { return cli.report(e) }
   run(command) catch failure {

@@ -93,6 +93,17 @@ pub fn number_drafts(
 
   claim if succeeds { has_wordings(drafts, result, outcomes, transaction) }
 
+  // A deed that's cited by its number is already in the register.
+  claim if succeeds {
+    every i in 0..drafts.size {
+      if drafts[i] is some(draft) {
+        every phrase in draft.wording {
+          if phrase is :deed(id) { register.deed(id) is not none }
+        }
+      }
+    }
+  }
+
   with_wordings(place(register, drafts), register, outcomes, transaction, drafts)
 }
 

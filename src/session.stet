@@ -87,6 +87,12 @@ pub fn Session.commit(edit self, name: Str, register: Register) -> Receipt {
   // A transaction that's refused stays open, so that it can be mended.
   claim if fails { identical(self, old self) }
 
+  // A commit that goes through loses none of its drafts, and makes up no deeds.
+  claim if succeeds {
+    (old self).open.get(name) is some(transaction)
+      and result.commit.deeds.size == transaction.drafts.count(slot => slot is not none)
+  }
+
   transaction = @open.get(name) else fail Misstep.not_open(name)
   earlier = register.commits.get(name)
   slots = if earlier is some(committed) {
