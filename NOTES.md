@@ -17,3 +17,15 @@ SPEC.md is a short brief, so these were decided here. The owner may want otherwi
 5. Every citation names the deed that the clerk meant.
 6. A transaction is in the register whole or not at all, and a number that was shown to anyone survives a kill or a power cut.
 7. Running a script again never enters a deed twice.
+
+## Other rules
+- A name, whether of a book, a transaction or a savepoint, is one word with no control characters and none of `{ } # / :`. Names are compared exactly.
+- A script can't begin two transactions with one name, even if the first was rolled back.
+- A savepoint stays set after a rollback to it, and later ones are dropped. Setting one again hides the earlier one with its name.
+- A draft's book, length and citations are checked only at commit.
+- A transaction with no drafts can commit, which takes its name.
+- Opening a book again with the same size, or cancelling a deed again for the same reason, succeeds and changes nothing. Another size or reason is refused.
+- When a script is run again, a statement that was refused is tried afresh. It goes through if the book or deed that it lacked now exists, and later steps of that transaction are then mistakes.
+- A cancellation's reason is plain text, with no citations.
+- The register lists books by name, and prints control characters as U+FFFD.
+- `init` leaves an existing office as it is, and no other command makes one.
