@@ -13,6 +13,10 @@ pub type Misstep =
 
 pub type Session { pub readonly open: Map<Text, Transaction> = Map(), ended: Outcomes = Map() }
   claim every name, _ in @open { not @ended.has(name) }
+  // What a placeholder became is final.
+  claim every method {
+    every name, ids in (old self).ended { @ended.get(name) == ids }
+  }
   // Nothing brings back a placeholder that was rolled back.
   claim every method {
     every placeholder: Placeholder {
@@ -91,6 +95,20 @@ pub fn Session.commit(edit self, name: Str, register: Register) -> Receipt {
   claim if succeeds {
     (old self).open.get(name) is some(transaction)
       and result.commit.deeds.size == transaction.drafts.count(slot => slot is not none)
+  }
+
+  // The deeds to save, and those that other transactions will cite, are the ones that were
+  // numbered.
+  claim if succeeds and not register.commits.has(name) {
+    (old self).open.get(name) is some(transaction)
+      and numbering.number_drafts(
+        register,
+        (old self).ended,
+        name,
+        transaction.drafts,
+      ) returns slots
+      and result.commit.deeds == slots.filter_map(slot => slot)
+      and @ended.get(name) == numbering.ids_of(slots)
   }
 
   transaction = @open.get(name) else fail Misstep.not_open(name)
