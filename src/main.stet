@@ -2,11 +2,12 @@
 import cli
 import io
 import system
+import ./decision { Refused }
 import ./display
 import ./journal { Unreadable }
 import ./listing
 import ./office { Unconfirmed }
-import ./runner { Refused, Runner }
+import ./runner { Runner }
 import ./script { BadSyntax }
 import ./session { Misstep }
 

@@ -1,0 +1,96 @@
+// Decides the statements that depend on the register. It saves nothing itself.
+import ./display
+import ./numbering { BadDraft }
+import ./register { Cancellation, Entry, NewBook, Register }
+import ./session { NameTaken, Receipt, Session }
+import ./transaction { Placeholder }
+
+pub type Request = book(NewBook) | cancel(Cancellation) | commit(transaction: Text)
+
+// The entry has to be saved before the clerk is given the answer.
+pub data Decision { entry: Entry?, answer: Text, is_refusal: Bool = false }
+
+// The statement changed no book or transaction, and the script can go on.
+pub data Refused { reason: Text }
+
+pub fn decide(request: Request, register: Register, edit session: Session) -> Decision {
+  grant(request, register, edit session) catch Refused(refused) {
+    Decision { entry: none, answer: refused.reason, is_refusal: true }
+  }
+}
+
+fn grant(request: Request, register: Register, edit session: Session) -> Decision {
+  match request {
+    :book(new_book) => open_book(new_book, register)
+    :cancel(cancellation) => cancel(cancellation, register)
+    :commit(name) => commit(name, register, edit session)
+  }
+}
+
+fn open_book(new_book: NewBook, register: Register) -> Decision {
+  NewBook { name, volume_pages } = new_book
+  answer = "book {name} has {display.volume_size(volume_pages)}"
+  existing = register.books.get(name) else return Decision { entry: Entry.book(new_book), answer }
+  if existing.volume_pages != volume_pages {
+    fail Refused { reason: "{name} already has {display.volume_size(existing.volume_pages)}" }
+  }
+
+  Decision { entry: none, answer }
+}
+
+fn cancel(cancellation: Cancellation, register: Register) -> Decision {
+  name = display.deed_id(cancellation.deed)
+  if register.deed(cancellation.deed) is none { fail Refused { reason: "{name} doesn't exist" } }
+
+  answer = "{name} is cancelled"
+  earlier = register.cancellations.get(cancellation.deed)
+    else return Decision { entry: Entry.cancel(cancellation), answer }
+  if earlier != cancellation.reason {
+    fail Refused { reason: "{name} is already cancelled, for another reason" }
+  }
+
+  Decision { entry: none, answer }
+}
+
+fn commit(name: Str, register: Register, edit session: Session) -> Decision {
+  receipt = session.commit(name, register) catch failure {
+    match failure {
+      BadDraft(bad) => fail Refused { reason: explain(name, bad, session) }
+      NameTaken(_) => fail Refused { reason: "{name} is already committed, with other deeds" }
+      else => fail failure
+    }
+  }
+
+  answer = describe(receipt)
+  Decision { entry: if receipt.is_repeat { none } else { Entry.commit(receipt.commit) }, answer }
+}
+
+fn describe(receipt: Receipt) -> Text {
+  verb = if receipt.is_repeat { "already committed" } else { "committed" }
+  deeds = receipt.placeholders.size.with_noun("deed", "deeds")
+  var text = "{receipt.commit.transaction}: {verb} {deeds}"
+  for index, deed in receipt.commit.deeds {
+    text.add("\n  {display.placeholder(receipt.placeholders[index])} is {display.citation(deed)}")
+  }
+
+  text
+}
+
+fn explain(name: Str, bad: BadDraft, session: Session) -> Text {
+  fault = match bad.fault {
+    :unknown_book(book) => "is for {book}, and there's no such book"
+    :too_long(pages, volume_pages) => "has {pages} pages, and a volume has only {volume_pages}"
+    :unknown_deed(id) => "cites {display.deed_id(id)}, which doesn't exist"
+    :unnumbered(cited) =>
+      "cites {display.placeholder(cited)}, which {why_unnumbered(cited, session)}"
+  }
+
+  "{display.placeholder(Placeholder { transaction: name, number: bad.draft })} {fault}"
+}
+
+fn why_unnumbered(cited: Placeholder, session: Session) -> Text {
+  if session.is_rolled_back(cited) { return "was rolled back" }
+  is_drafted =
+    session.open.get(cited.transaction) is some(open) and cited.number <= open.drafts.size
+  if is_drafted { "isn't committed yet" } else { "hasn't been drafted" }
+}
