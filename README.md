@@ -49,7 +49,10 @@ In a deed's wording, `{#2}` cites a placeholder of the same transaction, even on
 drafted. `{oak#1}` cites one of another transaction in the script, which has to commit first, and
 `{sales/1}` cites a committed deed. Write `{{` and `}}` for plain braces.
 
-After a kill, run the script again. What it had already committed gets the same numbers back.
+After a kill, run the script again. What it had already committed gets the same numbers back, and
+what was refused is refused again, even if it would now go through. To try a refused line afresh,
+repeat it at the end of the script. A script is known by its statements from the top, so if you add
+or change one higher up, all that was refused below it is tried afresh too.
 
 | Exit code | Meaning |
 |-|-|
@@ -60,11 +63,11 @@ After a kill, run the script again. What it had already committed gets the same 
 
 ## The files
 
-An office is a folder with two files. `journal` has a checksummed line of JSON for each book, commit
-and cancellation, and `head` says where the committed lines end. A line past the head is what a crash
-left, and is ignored. Any command that reads damage before the head stops, so that no number is given
-out again. Back up the two files while no script is running, and restore them together, since a head
-that's one line behind looks like a crash.
+An office is a folder with two files. `journal` has a checksummed line of JSON for each book, commit,
+cancellation and refusal, and `head` says where the committed lines end. A line past the head is what
+a crash left, and is ignored. Any command that reads damage before the head stops, so that no number
+is given out again. Back up the two files while no script is running, and restore them together,
+since a head that's one line behind looks like a crash.
 
 Each command reads the whole journal into memory. A million deeds take 200 MB on disk, and about a
 second and up to 1 GB of memory to read.

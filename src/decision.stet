@@ -1,7 +1,7 @@
 // Decides the statements that depend on the register. It saves nothing itself.
 import ./display
 import ./numbering { BadDraft }
-import ./register { Cancellation, Entry, NewBook, Register }
+import ./register { Cancellation, Entry, NewBook, Refusal, Register }
 import ./session { NameTaken, Receipt, Session }
 import ./transaction { Placeholder }
 
@@ -13,9 +13,22 @@ pub data Decision { entry: Entry?, answer: Text, is_refusal: Bool = false }
 // The statement changed no book or transaction, and the script can go on.
 pub data Refused { reason: Text }
 
-pub fn decide(request: Request, register: Register, edit session: Session) -> Decision {
+// A refusal is saved, and stands in every later run of the script. The script may have gone on to
+// enter the deed another way, or to give the number that it couldn't cancel to a new deed.
+pub fn decide(
+  request: Request,
+  fingerprint: Str,
+  register: Register,
+  edit session: Session,
+) -> Decision {
+  if register.refusals.get(fingerprint) is some(reason) {
+    answer = "{reason} (as in an earlier run; to try afresh, repeat it as the last line)"
+    return Decision { entry: none, answer, is_refusal: true }
+  }
+
   grant(request, register, edit session) catch Refused(refused) {
-    Decision { entry: none, answer: refused.reason, is_refusal: true }
+    entry = Entry.refusal(Refusal { fingerprint, reason: refused.reason })
+    Decision { entry, answer: refused.reason, is_refusal: true }
   }
 }
 

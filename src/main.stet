@@ -65,16 +65,13 @@ fn run_script(folder: Path, script_path: Path?) -> u8 {
   var runner = Runner.new(office.open(folder)), line_number = 0, exit_code: u8 = 0
   input.each_line(line => {
     line_number += 1
-    statement = script.parse(line) catch BadSyntax(bad) {
-      fail Mistake { message: "line {line_number}: expected {bad.expected}" }
-    }
-
-    answer = runner.run(statement else return) catch failure {
+    answer = (runner.run(line) else return) catch failure {
       match failure {
         Refused(refused) => {
           exit_code = exit_refused
           "line {line_number} refused: {refused.reason}"
         }
+        BadSyntax(bad) => fail Mistake { message: "line {line_number}: expected {bad.expected}" }
         Misstep(misstep) => fail Mistake { message: "line {line_number}: {explain(misstep)}" }
         else => fail failure
       }

@@ -228,6 +228,73 @@ test "running a script again gives the same numbers and enters nothing twice" wi
   })
 }
 
+const as_before = " (as in an earlier run; to try afresh, repeat it as the last line)"
+
+// The first mortgage is refused, since the sale that it cites comes later.
+const mortgage_script = [
+  "book loans 50",
+  "loan: begin",
+  `loan: draft loans 5 Mortgage on {sales/1}`,
+  "loan: commit",
+  "loan: rollback",
+  "sale: begin",
+  "sale: draft sales 10 Sale of Oak Farm",
+  "sale: commit",
+  "loan2: begin",
+  `loan2: draft loans 5 Mortgage on {sales/1}`,
+  "loan2: commit",
+]
+
+const one_mortgage = [
+  "Book loans: 1 deed, in volumes of 50 pages",
+  "Volume 1",
+  "  No. 1, pp. 1-5: Mortgage on sales/1 (vol. 1, pp. 1-10)",
+]
+
+test "a commit that was refused is refused again, wherever the first run stopped" with scenarios {
+  lines_run = each(4..=mortgage_script.size)
+  with_office(() => {
+    expect play(mortgage_script[..lines_run]).exit_code == 1
+    again = play(mortgage_script)
+
+    expect again.exit_code == 1
+    expect again.stdout.lines()[3]
+      == "line 4 refused: loan#1 cites sales/1, which doesn't exist{as_before}"
+    expect again.stdout.ends_with("loan2#1 is loans/1 (vol. 1, pp. 1-5)\n")
+    expect run_command("register office loans") == answers(one_mortgage)
+  })
+}
+
+test "a cancellation that was refused never hits the deed that gets that number" with scenarios {
+  cancel = ["cancel sales/1 Not signed"]
+  elm = ["elm: begin", "elm: draft sales 4 Elm Street", "elm: commit"]
+  script = if each(true, false) { cancel[..] + elm } else { copy cancel[..] }
+  with_office(() => {
+    expect play(script).exit_code == 1
+    expect play(elm).exit_code == 0
+    again = play(script)
+
+    expect again.exit_code == 1
+    expect again.stdout.lines()[0] == "line 1 refused: sales/1 doesn't exist{as_before}"
+    expect run_command("register office").stdout.ends_with("pp. 1-4: Elm Street\n")
+  })
+}
+
+test "a refused line is tried afresh if it's repeated, or the script changes above it"
+    with scenarios {
+  will = ["will: begin", "will: draft wills 1 A will", "will: commit"]
+  (mended, exit_code) = each((will[..] + ["will: commit"], 1), (["book wills 5"][..] + will, 0))
+  with_office(() => {
+    expect play(will).exit_code == 1
+    expect play(["book wills 5"]).exit_code == 0
+    expect play(will).stdout.contains("no such book{as_before}")
+
+    run = play(mended)
+    expect run.exit_code == exit_code
+    expect run.stdout.ends_with("will: committed 1 deed\n  will#1 is wills/1 (vol. 1, p. 1)\n")
+  })
+}
+
 test "other deeds can't be committed under a name that's taken" with scenarios {
   first = `elm: draft sales 4 See {#2}`
   second = "elm: draft sales 1 Cellar"

@@ -3,12 +3,15 @@ import json { Json }
 import ./book { Book, Deed, DeedId }
 import ./position { Pages }
 
-pub type Entry = book(NewBook) | commit(Commit) | cancel(Cancellation)
+pub type Entry = book(NewBook) | commit(Commit) | cancel(Cancellation) | refusal(Refusal)
 pub Entry is Json { is_saved = true }
 
 pub data NewBook { name: Text, volume_pages: Pages }
 pub data Commit { transaction: Text, deeds: List<Deed> }
 pub data Cancellation { deed: DeedId, reason: Text }
+
+// `fingerprint` identifies one statement of one script.
+pub data Refusal { fingerprint: Text, reason: Text }
 
 // An entry that can't come next. Only a bug or a forged journal makes one.
 pub table Misfit        | message: Str {
@@ -18,12 +21,14 @@ pub table Misfit        | message: Str {
   out_of_place          | "has a deed that doesn't come next in its book"
   unknown_deed          | "names a deed that doesn't exist"
   repeated_cancellation | "cancels a deed again"
+  repeated_refusal      | "refuses a statement again"
 }
 
 pub type Register {
   pub readonly books: Map<Text, Book> = Map(),
   pub readonly cancellations: Map<DeedId, Text> = Map(),
   pub readonly commits: Map<Text, List<DeedId>> = Map(),  // by the transaction's name
+  pub readonly refusals: Map<Text, Text> = Map(),  // the reason, by the statement's fingerprint
 }
   // No book is lost or resized, and no deed is removed, moved or reworded.
   claim every method { keeps_deeds((old self).books, @books) }
@@ -51,6 +56,7 @@ pub fn Register.apply(edit self, entry: Entry) {
     :book(new_book) => @open_book(new_book)
     :commit(commit) => @add_deeds(commit)
     :cancel(cancellation) => @cancel(cancellation)
+    :refusal(refusal) => @add_refusal(refusal)
   }
 }
 
@@ -80,4 +86,9 @@ fn Register.cancel(edit self, cancellation: Cancellation) {
   if @deed(cancellation.deed) is none { fail Misfit.unknown_deed }
   if @cancellations.has(cancellation.deed) { fail Misfit.repeated_cancellation }
   @cancellations[cancellation.deed] = cancellation.reason
+}
+
+fn Register.add_refusal(edit self, refusal: Refusal) {
+  if @refusals.has(refusal.fingerprint) { fail Misfit.repeated_refusal }
+  @refusals[refusal.fingerprint] = refusal.reason
 }

@@ -52,3 +52,10 @@ test "a transaction is committed only once" {
   register.apply(commit_of([deed_citing("sales", 1, 1)]))
   expect register.apply(commit_of([deed_citing("sales", 2, 1)])) fails Misfit.repeated_commit
 }
+
+test "a statement is refused only once" {
+  var register = Register.new()
+  refusal = Entry.refusal(Refusal { fingerprint: "f", reason: "No" })
+  register.apply(refusal)
+  expect register.apply(refusal) fails Misfit.repeated_refusal
+}

@@ -3,17 +3,20 @@
 import ./decision { Refused, Request, decide }
 import ./display
 import ./office { Office }
-import ./script { Statement, Step }
+import ./script { Script, Step }
 import ./session { Session }
 import ./transaction { Placeholder }
 
-pub type Runner { office: Office, session: Session }
+pub type Runner { office: Office, script: Script, session: Session }
 
-pub fn Runner.new(take office: Office) -> Runner { Runner { office, session: Session.new() } }
+pub fn Runner.new(take office: Office) -> Runner {
+  Runner { office, script: Script.new(), session: Session.new() }
+}
 
-// Returns what to tell the clerk. Whatever that says was saved is durable by then.
-pub fn Runner.run(edit self, statement: Statement) -> Text {
-  match statement {
+// Runs the script's next line, and returns what to tell the clerk, or none if it has no statement.
+// Whatever that says was saved is durable by then.
+pub fn Runner.run(edit self, line: [u8]) -> Text? {
+  match try @script.read(line) {
     :book(new_book) => @settle(:book(new_book))
     :cancel(cancellation) => @settle(:cancel(cancellation))
     :step(transaction, step) => @take_step(transaction, step)
@@ -51,9 +54,10 @@ fn Runner.take_step(edit self, name: Str, step: Step) -> Text {
 }
 
 fn Runner.settle(edit self, request: Request) -> Text {
+  fingerprint = @script.fingerprint()
   var answer = "", is_refusal = false
   @office.change(register => {
-    decision = decide(request, register, edit @session)
+    decision = decide(request, fingerprint, register, edit @session)
     answer = take decision.answer
     is_refusal = decision.is_refusal
     decision.entry

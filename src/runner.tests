@@ -112,7 +112,7 @@ fn ModelDraft.words(self) -> Text {
   "{@shelf.name} {@pages} Deed{if @cited == "" { "" } else { "\{{@cited}}" }}"
 }
 
-fn Runner.say(edit self, line: Str) -> Text { @run(script.parse(line) else panic("a statement")) }
+fn Runner.say(edit self, line: Str) -> Text { @run(line) else panic("a statement") }
 
 fn begin(edit runner: Runner, name: Str) -> Desk {
   _ = runner.say("{name}: begin")

@@ -1,4 +1,6 @@
 // Reads the lines of a script. README.md describes the language.
+import codec
+import sha256 { Sha256 }
 import ./book { DeedId }
 import ./position { Pages }
 import ./register { Cancellation, NewBook }
@@ -21,8 +23,24 @@ const blanks = ascii_set(" \t")
 const braces = ascii_set(`{}`)
 const punctuation = ascii_set(`{}#/:`)
 
+// Reads one script, a line at a time.
+pub type Script { statements: Sha256 }
+
+pub fn Script.new() -> Script { Script { statements: Sha256.new() } }
+
 // Returns none for a blank line or a comment.
-pub fn parse(line: [u8]) -> Statement? {
+pub fn Script.read(edit self, line: [u8]) -> Statement? {
+  statement = try parse(line)
+  @statements.add(line.trim())
+  @statements.add("\n")
+  statement
+}
+
+// Identifies the latest statement by its text and that of all before it, so it's the same in every
+// run of the script. Offices save these, so the way that they're worked out must never change.
+pub fn Script.fingerprint(self) -> Text { codec.hex(@statements.digest()) }
+
+fn parse(line: [u8]) -> Statement? {
   text = (line.utf8() else fail BadSyntax { expected: "UTF-8 text" }).trim()
   if text.is_empty() or text.starts_with("#") { return none }
 

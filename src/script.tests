@@ -59,3 +59,14 @@ test "a mistake says what was expected" {
 }
 
 expect parse([0xff]) fails BadSyntax { expected: "UTF-8 text" }
+
+fn fingerprint_of(text: Str) -> Text {
+  var script = Script.new()
+  for line in text.lines() { _ = script.read(line) }
+  script.fingerprint()
+}
+
+test "a fingerprint is the SHA-256 of the statements, without comments or outer blanks" {
+  text = each("elm: begin\nelm: commit", "# Elm\n\n  elm: begin\t\n# Sign it\nelm: commit ")
+  expect fingerprint_of(text) == "d2cd10f84d07e96b5a70bf8412700a1ed02ccdc48a8f0477ee72f48532eda610"
+}
