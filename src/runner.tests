@@ -7,34 +7,37 @@ with Fs, Disk, FileInfo, FileControl = FakeDisk.new()
 
 type Clerk = ann | bob
 type Shelf = loans | sales
+type Point = s | t | u
 type Small = Int where 1 <= it <= 3
 type Length = Int where 1 <= it <= 6
 
 const volume_pages = 5
 
 type Cite = own(Small) | others(Clerk, Small) | deed(Shelf, Small)
-data Paper { shelf: Shelf, pages: Length, cite: Cite? }
+type Cites = List<Cite> where it.size <= 3
+data Paper { shelf: Shelf, pages: Length, cites: Cites }
 
 type Action =
   | draft(Paper)
-  | draft_plain(Shelf, Small)  // This is always valid, so that many commits go through.
+  | draft_plain(Shelf, Small)   // This is always valid, so that many commits go through.
+  | draft_citing(Shelf, Small)  // So is this, which cites the latest drafts and deeds.
   | revise(Small, Paper)
-  | savepoint
-  | roll_back_partway
+  | savepoint(Point)
+  | roll_back_to(Point)
   | roll_back
   | commit
   | cancel(Shelf, Small)
 
-// `cited` is a placeholder such as ann1#2, a deed such as sales/1, or empty.
-data ModelDraft { placeholder: Text, shelf: Shelf, pages: Int, cited: Text }
-data ModelDeed { shelf: Shelf, pages: Int, cited: Text, is_cancelled: Bool = false }
+// Each of `cited` is a placeholder such as ann1#2, or a deed such as sales/1.
+data ModelDraft { placeholder: Text, shelf: Shelf, pages: Int, cited: List<Text> }
+data ModelDeed { shelf: Shelf, pages: Int, cited: List<Text>, is_cancelled: Bool = false }
 
 // A savepoint is a copy of the drafts.
 data Desk {
   name: Text,
   issued: Int = 0,
   drafts: List<ModelDraft> = [],
-  saved: List<ModelDraft> = [],
+  saved: List<(Point, List<ModelDraft>)> = [],
 }
 
 // `citable` gives the index in `deeds` for each committed placeholder and deed.
@@ -57,7 +60,7 @@ fn span(first: Int, last: Int) -> Text {
 }
 
 fn Model.citation(self, name: Str) -> Text {
-  index = @citable.get(name) else return ""
+  index = @citable.get(name) else panic("the model committed it")
   (number, volume, first, last) = @locate(index)
   "{@deeds[index].shelf.name}/{number} (vol. {volume}, {span(first, last)})"
 }
@@ -65,9 +68,9 @@ fn Model.citation(self, name: Str) -> Text {
 fn Model.can_commit(self, drafts: [ModelDraft]) -> Bool {
   drafts.all(
     draft => draft.pages <= volume_pages
-      and (draft.cited == ""
-        or @citable.has(draft.cited)
-        or drafts.any(own => own.placeholder == draft.cited))
+      and draft.cited.all(
+        cited => @citable.has(cited) or drafts.any(own => own.placeholder == cited)
+      )
   )
 }
 
@@ -89,7 +92,8 @@ fn Model.listing(self, shelf: Shelf) -> List<Text> {
       lines.push("Volume {volume}")
     }
 
-    lines.push("  No. {number}, {span(first, last)}: Deed{@citation(deed.cited)}")
+    citations = deed.cited.map(cited => " {@citation(cited)}").join("")
+    lines.push("  No. {number}, {span(first, last)}: Deed{citations}")
     if deed.is_cancelled { lines.push("    CANCELLED: Void") }
     (open_volume, used) = (volume, last)
   }
@@ -98,18 +102,17 @@ fn Model.listing(self, shelf: Shelf) -> List<Text> {
 }
 
 fn model_draft(paper: Paper, name: Str, number: Int, desks: [Desk]) -> ModelDraft {
-  cited = match paper.cite {
-    none => ""
-    some(:own(n)) => "{name}#{n}"
-    some(:others(clerk, n)) => "{desks[Int(clerk)].name}#{n}"
-    some(:deed(shelf, n)) => "{shelf.name}/{n}"
-  }
+  cited = paper.cites.map(cite => match cite {
+    :own(n) => "{name}#{n}"
+    :others(clerk, n) => "{desks[Int(clerk)].name}#{n}"
+    :deed(shelf, n) => "{shelf.name}/{n}"
+  })
 
   ModelDraft { placeholder: "{name}#{number}", shelf: paper.shelf, pages: paper.pages, cited }
 }
 
 fn ModelDraft.words(self) -> Text {
-  "{@shelf.name} {@pages} Deed{if @cited == "" { "" } else { "\{{@cited}}" }}"
+  "{@shelf.name} {@pages} Deed{@cited.map(cited => " \{{cited}}").join("")}"
 }
 
 fn Runner.say(edit self, line: Str) -> Text { @run(line) else panic("a statement") }
@@ -117,7 +120,7 @@ fn Runner.say(edit self, line: Str) -> Text { @run(line) else panic("a statement
 fn begin(edit runner: Runner, name: Str) -> Desk {
   _ = runner.say("{name}: begin")
   _ = runner.say("{name}: savepoint s")
-  Desk { name }
+  Desk { name, saved: [(Point.s, [])] }
 }
 
 fn add_draft(edit runner: Runner, edit desk: Desk, draft: ModelDraft) {
@@ -139,7 +142,13 @@ test "the engine agrees with a plain model" (actions: List<(Clerk, Action)>) {
       :draft(paper) =>
         add_draft(edit runner, edit desk, model_draft(paper, name, desk.issued + 1, desks))
       :draft_plain(shelf, pages) => {
-        draft = model_draft(Paper { shelf, pages, cite: none }, name, desk.issued + 1, desks)
+        draft = model_draft(Paper { shelf, pages, cites: [] }, name, desk.issued + 1, desks)
+        add_draft(edit runner, edit desk, draft)
+      }
+      :draft_citing(shelf, count) => {
+        own = desk.drafts.last_items(count).map(draft => draft.placeholder)
+        cited = own + model.citable.keys().last_items(count)
+        draft = ModelDraft { placeholder: "{name}#{desk.issued + 1}", shelf, pages: 2, cited }
         add_draft(edit runner, edit desk, draft)
       }
       :revise(number, paper) => {
@@ -152,13 +161,19 @@ test "the engine agrees with a plain model" (actions: List<(Clerk, Action)>) {
           expect runner.say(line) fails session.Misstep.no_draft(_)
         }
       }
-      :savepoint => {
-        _ = runner.say("{name}: savepoint s")
-        desk.saved = desk.drafts
+      :savepoint(point) => {
+        _ = runner.say("{name}: savepoint {point.name}")
+        desk.saved.push((point, desk.drafts))
       }
-      :roll_back_partway => {
-        _ = runner.say("{name}: rollback s")
-        desk.drafts = desk.saved
+      :roll_back_to(point) => {
+        line = "{name}: rollback {point.name}"
+        if desk.saved.find_last_where(saved => saved.0 == point) is some(at) {
+          _ = runner.say(line)
+          desk.saved.truncate(at + 1)
+          desk.drafts = desk.saved[at].1
+        } else {
+          expect runner.say(line) fails session.Misstep.no_savepoint(_)
+        }
       }
       :roll_back => {
         _ = runner.say("{name}: rollback")
