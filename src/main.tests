@@ -1,8 +1,8 @@
 // These tests run the real main on a simulated machine.
 import tasks
 import server/scenarios {
-  CommandResult, becomes_true, check_all_or_nothing, check_concurrent, power_loss, run_command,
-  start_command, write_file,
+  CommandResult, becomes_true, check_all_or_nothing, check_concurrent, main_host, power_loss,
+  run_command, start_command, write_file,
 }
 
 // The office starts with the book `sales`, whose volumes have ten pages.
@@ -265,6 +265,16 @@ test "a commit that was refused is refused again, wherever the first run stopped
   })
 }
 
+test "a refusal that can't be saved isn't shown, and stops the script" with scenarios {
+  with_office(() => {
+    main_host().edit_disk(disk => disk.free_bytes = 0)
+    run = play(["cancel sales/1 Not signed", "elm: begin"])
+
+    expect run.exit_code == 3 and run.stdout == ""
+    expect run.stderr.starts_with("deeds: the last change may not have been saved")
+  })
+}
+
 test "a cancellation that was refused never hits the deed that gets that number" with scenarios {
   cancel = ["cancel sales/1 Not signed"]
   elm = ["elm: begin", "elm: draft sales 4 Elm Street", "elm: commit"]
@@ -400,5 +410,18 @@ test "clerks who are cut off and start again enter each deed once" with scenario
     power_loss()
     printed = run_command("register office").stdout
     expect printed.starts_with("Book sales: 4 deeds") and printed.contains("CANCELLED")
+  })
+}
+
+test "a refusal stands whatever fails, and whoever else runs the script" with scenarios {
+  clerks = each(1, 2)
+  with_office(() => {
+    _ = simulate(() => tasks.map_index(clerks, _ => play(mortgage_script)))
+    power_loss()
+    again = play(mortgage_script)
+
+    expect again.exit_code == 1
+    expect again.stdout.ends_with("loan2#1 is loans/1 (vol. 1, pp. 1-5)\n")
+    expect run_command("register office loans") == answers(one_mortgage)
   })
 }

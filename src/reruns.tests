@@ -1,0 +1,137 @@
+// Runs a generated script many times over. The runs overlap and are cut off, while other scripts
+// make the books and deeds that it lacked.
+import io
+import system { FakeDisk }
+import ./decision { Refused }
+import ./journal
+import ./office
+import ./runner { Runner }
+import ./session { Misstep }
+
+with Fs, Disk, FileInfo, FileControl = FakeDisk.new()
+
+type Matter = ash | elm | oak
+type Shelf = loans | sales
+type Small = Int where 1 <= it <= 2
+type Cite = deed(Shelf, Small) | placeholder(Matter, Small)
+data Paper { shelf: Shelf, pages: Small, cite: Cite? }
+
+type Line =
+  | book(Shelf, Small)
+  | cancel(Shelf, Small, reason: Small)
+  | draft(Matter, Paper)
+  | draft_and_commit(Matter, Paper)
+  | revise(Matter, Small, Paper)
+  | roll_back_drafts(Matter)
+  | roll_back(Matter)
+  | commit(Matter)
+
+type Terminal = left | right
+type LineCount = Int where 1 <= it <= 12
+type Event = advance(Terminal, LineCount) | restart(Terminal) | rival(Shelf)
+
+fn Paper.words(self) -> Text {
+  cited = match @cite {
+    none => ""
+    some(:deed(shelf, n)) => "\{{shelf.name}/{n}}"
+    some(:placeholder(matter, n)) => "\{{matter.name}#{n}}"
+  }
+
+  "{@shelf.name} {@pages} Deed {cited}"
+}
+
+fn Line.words(self) -> Text {
+  match self {
+    :book(shelf, pages) => "book {shelf.name} {pages}"
+    :cancel(shelf, number, reason) => "cancel {shelf.name}/{number} Reason {reason}"
+    :draft(matter, paper) => "{matter.name}: draft {paper.words()}"
+    :draft_and_commit(matter, paper) =>
+      "{matter.name}: draft {paper.words()}\n{matter.name}: commit"
+    :revise(matter, number, paper) => "{matter.name}: revise #{number} {paper.words()}"
+    :roll_back_drafts(matter) => "{matter.name}: rollback start"
+    :roll_back(matter) => "{matter.name}: rollback"
+    :commit(matter) => "{matter.name}: commit"
+  }
+}
+
+fn script_of(lines: [Line]) -> List<Text> {
+  var text = "book sales 2\n"
+  for matter in Matter.all {
+    text.add("{matter.name}: begin\n{matter.name}: savepoint start\n")
+  }
+
+  for line in lines { text.add("{line.words()}\n") }
+  for matter in Matter.all { text.add("{matter.name}: commit\n") }
+  text.lines().map(line => copy line)
+}
+
+type Run { runner: Runner, lines_run: Size = 0 }
+
+fn Run.new() -> Run { Run { runner: Runner.new(office.open("office")) } }
+
+// Leaves out the words that mark a repeat. It goes on after a mistake, to reach more of the script.
+fn Run.answer(edit self, line: Str) -> Text {
+  answer = (@runner.run(line) else panic("a statement")) catch failure {
+    return match failure {
+      Refused(refused) => "refused: {refused.reason.cut_text(" (as in an earlier run").0}"
+      Misstep(_) => "mistake"
+      else => fail failure
+    }
+  }
+
+  answer.replace("already committed", "committed")
+}
+
+// `told` has the first answer that any run gave to each line.
+fn Run.advance(edit self, count: Int, script: [Text], edit told: List<Text>) {
+  for line in script[@lines_run..].first_items(count) {
+    answer = @answer(line)
+    if @lines_run == told.size { told.push(answer) }
+    expect answer == told[@lines_run]
+    @lines_run += 1
+  }
+}
+
+// Another script enters one deed, and opens its book if need be.
+fn run_rival(name: Str, shelf: Shelf) {
+  var run = Run.new()
+  _ = run.answer("{name}: begin")
+  _ = run.answer("book {shelf.name} 2")
+  _ = run.answer("{name}: draft {shelf.name} 1 Rival")
+  expect run.answer("{name}: commit").starts_with("{name}: committed 1 deed")
+}
+
+test "all runs of a script get the same answers" (lines: List<Line>, events: List<Event>) {
+  journal.create("office")
+  script = script_of(lines)
+  var runs: List<Run> = [Run.new(), Run.new()], told = List<Text>(), rival_deeds = 0
+  for index, event in events {
+    match event {
+      :advance(terminal, count) => runs[Int(terminal)].advance(count, script, edit told)
+      :restart(terminal) => runs[Int(terminal)] = Run.new()
+      :rival(shelf) => {
+        run_rival("rival{index}", shelf)
+        rival_deeds += 1
+      }
+    }
+  }
+
+  for edit run in runs { run.advance(script.size, script, edit told) }
+
+  // The register has just the deeds and cancellations that the clerk was told of.
+  register = office.open("office").register
+  deeds_told = told.sum(answer => answer.count(" (vol. "))
+  expect register.books.values().sum(book => book.deeds.size) == deeds_told + rival_deeds
+  expect register.cancellations.size
+    == Set.of(told.filter(answer => answer.ends_with(" is cancelled"))).size
+
+  // Even when all that the script lacked exists, another run writes nothing.
+  for shelf in Shelf.all {
+    for copy_number in 1..=2 { run_rival("{shelf.name}{copy_number}", shelf) }
+  }
+
+  saved = io.read("office/journal")
+  var last_run = Run.new()
+  last_run.advance(script.size, script, edit told)
+  expect io.read("office/journal") == saved
+}
