@@ -30,11 +30,23 @@ pub type Register {
   pub readonly commits: Map<Text, List<DeedId>> = Map(),  // by the transaction's name
   pub readonly refusals: Map<Text, Text> = Map(),  // the reason, by the statement's fingerprint
 }
+  // Each deed is in the book that it names.
+  claim every name, book in @books {
+    every deed in book.deeds { deed.book == name }
+  }
   // No book is lost or resized, and no deed is removed, moved or reworded.
   claim every method { keeps_deeds((old self).books, @books) }
   // A cancellation is final.
   claim every method {
     every id, reason in (old self).cancellations { @cancellations.get(id) == reason }
+  }
+  // So is a commit.
+  claim every method {
+    every name, ids in (old self).commits { @commits.get(name) == ids }
+  }
+  // So is a refusal.
+  claim every method {
+    every fingerprint, reason in (old self).refusals { @refusals.get(fingerprint) == reason }
   }
 
 spec fn keeps_deeds(before: Map<Text, Book>, after: Map<Text, Book>) -> Bool {
@@ -46,12 +58,63 @@ spec fn keeps_deeds(before: Map<Text, Book>, after: Map<Text, Book>) -> Bool {
   }
 }
 
+// Each book has gained the deeds that are for it, in their order, and no others.
+pub spec fn gains(before: Map<Text, Book>, deeds: [Deed], after: Map<Text, Book>) -> Bool {
+  every name: Text {
+    if before.get(name) is some(was) {
+      after.get(name) is some(now)
+        and now.volume_pages == was.volume_pages
+        and now.deeds == was.deeds + deeds.filter(deed => deed.book == name)
+    } else {
+      not after.has(name)
+    }
+  }
+}
+
+// The map has the new key, and is otherwise as it was.
+spec fn adds_key<K: Key, V>(before: Map<K, V>, key: K, after: Map<K, V>) -> Bool {
+  not before.has(key) and after.has(key) and every other: K {
+    other == key or identical(after.get(other), before.get(other))
+  }
+}
+
 pub fn Register.new() -> Register { Register {} }
 
 pub fn Register.deed(self, id: DeedId) -> read Deed? { (try @books.get(id.book)).deed(id.number) }
 
 // After a failure the register may hold part of the entry, so don't go on using it.
 pub fn Register.apply(edit self, entry: Entry) {
+  // A new book is empty, and nothing else changes.
+  claim if succeeds and entry is :book(new_book) {
+    adds_key(old @books, new_book.name, @books)
+      and @books[new_book.name].volume_pages == new_book.volume_pages
+      and @books[new_book.name].deeds.is_empty()
+      and identical(self, Register { ..old self, books: @books })
+  }
+
+  // A commit adds exactly its deeds, each under its own number, and lists them under its name.
+  claim if succeeds and entry is :commit(commit) {
+    gains(old @books, commit.deeds, @books)
+      and every deed in commit.deeds { @deed(deed.id()) == deed }
+      and adds_key(old @commits, commit.transaction, @commits)
+      and @commits[commit.transaction] == commit.deeds.map(deed => deed.id())
+      and identical(self, Register { ..old self, books: @books, commits: @commits })
+  }
+
+  // A cancellation marks only the deed that it names.
+  claim if succeeds and entry is :cancel(cancellation) {
+    adds_key(old @cancellations, cancellation.deed, @cancellations)
+      and @cancellations[cancellation.deed] == cancellation.reason
+      and identical(self, Register { ..old self, cancellations: @cancellations })
+  }
+
+  // A refusal touches no book.
+  claim if succeeds and entry is :refusal(refusal) {
+    adds_key(old @refusals, refusal.fingerprint, @refusals)
+      and @refusals[refusal.fingerprint] == refusal.reason
+      and identical(self, Register { ..old self, refusals: @refusals })
+  }
+
   match entry {
     :book(new_book) => @open_book(new_book)
     :commit(commit) => @add_deeds(commit)
@@ -69,7 +132,10 @@ fn Register.add_deeds(edit self, commit: Commit) {
   if @commits.has(commit.transaction) { fail Misfit.repeated_commit }
   @commits[commit.transaction] = commit.deeds.map(deed => deed.id())
 
-  for deed in commit.deeds {
+  for index, deed in commit.deeds {
+    invariant gains(old @books, commit.deeds[..index], @books)
+    invariant every i in 0..index { @deed(commit.deeds[i].id()) == commit.deeds[i] }
+
     edit book = @books.get(deed.book) else fail Misfit.unknown_book
     if not book.add(deed) { fail Misfit.out_of_place }
   }
