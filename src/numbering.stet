@@ -1,8 +1,10 @@
 // Turns a transaction's drafts into deeds, at the moment that it commits. It changes nothing, so a
 // refusal uses up no numbers.
-import ./book { Deed, DeedId, Phrase }
+part proofs/numbering
+
+import ./book { Book, Deed, DeedId, Phrase }
 import ./position { Pages, Position, page_count }
-import ./register { Register }
+import ./register { Register, come_next, comes_next, has_deed, last_position }
 import ./transaction { Draft, DraftPhrase, Placeholder }
 
 // What the placeholders of each transaction that has ended became. One that was rolled back is
@@ -79,6 +81,28 @@ spec fn became(ids: [DeedId?], placeholder: Int, id: DeedId) -> Bool {
   1 <= placeholder <= ids.size and ids[placeholder - 1] == id
 }
 
+spec fn cite_entered_deeds(drafts: [Draft?], register: Register) -> Bool {
+  every i in 0..drafts.size {
+    if drafts[i] is some(draft) {
+      every phrase in draft.wording {
+        if phrase is :deed(id) { register.deed(id) is not none }
+      }
+    }
+  }
+}
+
+// The deeds of the drafts that weren't rolled back.
+pub spec fn kept(deeds: [Deed?]) -> [Deed] { deeds.filter_map(slot => slot) }
+
+// Each deed that a placeholder became is in the register.
+pub spec fn are_entered(outcomes: Outcomes, register: Register) -> Bool {
+  every _, ids in outcomes {
+    every slot in ids {
+      if slot is some(id) { register.deed(id) is not none }
+    }
+  }
+}
+
 // Returns the deed for each draft, at the same index.
 pub fn number_drafts(
   register: Register,
@@ -94,17 +118,18 @@ pub fn number_drafts(
   claim if succeeds { has_wordings(drafts, result, outcomes, transaction) }
 
   // A deed that's cited by its number is already in the register.
-  claim if succeeds {
-    every i in 0..drafts.size {
-      if drafts[i] is some(draft) {
-        every phrase in draft.wording {
-          if phrase is :deed(id) { register.deed(id) is not none }
-        }
-      }
-    }
-  }
+  claim if succeeds { cite_entered_deeds(drafts, register) }
 
-  with_wordings(place(register, drafts), register, outcomes, transaction, drafts)
+  // The register will take these deeds.
+  claim if succeeds { come_next(register.books, kept(result)) }
+  claim if succeeds and are_entered(outcomes, register) { register.knows_citations(kept(result)) }
+
+  placed = place(register, drafts)
+  spec unworded = placed
+  deeds = with_wordings(placed, register, outcomes, transaction, drafts)
+  proof wording_moves_nothing(register.books, unworded, deeds)
+  proof citations_are_known(register, outcomes, transaction, drafts, deeds)
+  deeds
 }
 
 // For a transaction that an earlier run committed as `committed`, returns the deed for each draft,
@@ -150,6 +175,8 @@ fn place(register: Register, drafts: [Draft?]) -> List<Deed?> {
       and every i in 0..drafts.size { is_placed(register, drafts, i, result[i]) }
   }
 
+  claim if succeeds { come_next(register.books, kept(result)) }
+
   var deeds = List<Deed?>(), last_positions = Map<Text, Position>()
   for index, slot in drafts {
     invariant deeds.size == index
@@ -157,6 +184,11 @@ fn place(register: Register, drafts: [Draft?]) -> List<Deed?> {
     invariant every name, book in register.books {
       (last_positions.get(name) else book.last_position()).number
         == book.deeds.size + count_in(drafts[..index], name)
+    }
+
+    invariant come_next(register.books, kept(deeds))
+    invariant every name, book in register.books {
+      (last_positions.get(name) else book.last_position()) == last_position(book, name, kept(deeds))
     }
 
     draft = slot else {
@@ -187,6 +219,7 @@ fn with_wordings(
 ) -> List<Deed?> {
   require deeds.size == drafts.size
   claim if succeeds { has_wordings(drafts, result, outcomes, transaction) }
+  claim if succeeds { cite_entered_deeds(drafts, register) }
   claim if succeeds {
     every i in 0..drafts.size {
       result[i]?.book == (old deeds)[i]?.book and result[i]?.position == (old deeds)[i]?.position
@@ -217,6 +250,12 @@ fn Citable.fill_in(self, wording: [DraftPhrase]) -> List<Phrase> {
   claim if succeeds {
     result.size == wording.size and every j in 0..wording.size {
       is_filled_in(wording[j], result[j], @outcomes, @transaction, @own)
+    }
+  }
+
+  claim if succeeds {
+    every phrase in wording {
+      if phrase is :deed(id) { @register.deed(id) is not none }
     }
   }
 

@@ -1,7 +1,7 @@
 // All that the office has committed. It changes only by entries, which are what the journal saves.
 import json { Json }
 import ./book { Book, Deed, DeedId }
-import ./position { Pages }
+import ./position { Pages, Position, follows, is_within_volume }
 
 pub type Entry = book(NewBook) | commit(Commit) | cancel(Cancellation) | refusal(Refusal)
 pub Entry is Json { is_saved = true }
@@ -82,8 +82,53 @@ pub fn Register.new() -> Register { Register {} }
 
 pub fn Register.deed(self, id: DeedId) -> read Deed? { (try @books.get(id.book)).deed(id.number) }
 
+// The entry can come next.
+pub spec fn Register.accepts(self, entry: Entry) -> Bool {
+  match entry {
+    :book(new_book) => not @books.has(new_book.name)
+    :commit(commit) => not @commits.has(commit.transaction)
+      and come_next(@books, commit.deeds)
+      and @knows_citations(commit.deeds)
+    :cancel(cancellation) =>
+      @deed(cancellation.deed) is not none and not @cancellations.has(cancellation.deed)
+    :refusal(refusal) => not @refusals.has(refusal.fingerprint)
+  }
+}
+
+// Each deed is in the position that comes next, once those before it are in their books.
+pub spec fn come_next(books: Map<Text, Book>, deeds: [Deed]) -> Bool {
+  every i in 0..deeds.size { comes_next(books, deeds[..i], deeds[i]) }
+}
+
+pub spec fn comes_next(books: Map<Text, Book>, earlier: [Deed], deed: Deed) -> Bool {
+  books.get(deed.book) is some(book)
+    and is_within_volume(deed.position, book.volume_pages)
+    and follows(last_position(book, deed.book, earlier), deed.position, book.volume_pages)
+}
+
+// Where the book with this name would end, if it gained those of the deeds that are for it.
+pub spec fn last_position(book: Book, name: Str, deeds: [Deed]) -> Position {
+  last = deeds.last() else return book.last_position()
+  if last.book == name { last.position } else { last_position(book, name, deeds[..deeds.size - 1]) }
+}
+
+// The deeds cite only each other, and those in the register.
+pub spec fn Register.knows_citations(self, deeds: [Deed]) -> Bool {
+  every deed in deeds {
+    every phrase in deed.wording {
+      if phrase is :citation(id) { @deed(id) is not none or has_deed(deeds, id) }
+    }
+  }
+}
+
+pub spec fn has_deed(deeds: [Deed], id: DeedId) -> Bool {
+  any deed in deeds { deed.id() == id }
+}
+
 // After a failure the register may hold part of the entry, so don't go on using it.
 pub fn Register.apply(edit self, entry: Entry) {
+  claim succeeds == (old self).accepts(entry)
+
   // A new book is empty, and nothing else changes.
   claim if succeeds and entry is :book(new_book) {
     adds_key(old @books, new_book.name, @books)
@@ -129,12 +174,23 @@ fn Register.open_book(edit self, new_book: NewBook) {
 }
 
 fn Register.add_deeds(edit self, commit: Commit) {
+  claim succeeds == (old self).accepts(:commit(commit))
+
   if @commits.has(commit.transaction) { fail Misfit.repeated_commit }
   @commits[commit.transaction] = commit.deeds.map(deed => deed.id())
 
   for index, deed in commit.deeds {
     invariant gains(old @books, commit.deeds[..index], @books)
     invariant every i in 0..index { @deed(commit.deeds[i].id()) == commit.deeds[i] }
+    invariant come_next(old @books, commit.deeds[..index])
+    invariant every name, was in old @books {
+      @books[name].last_position() == last_position(was, name, commit.deeds[..index])
+    }
+
+    invariant every id: DeedId {
+      (@deed(id) is not none)
+        == ((old self).deed(id) is not none or has_deed(commit.deeds[..index], id))
+    }
 
     edit book = @books.get(deed.book) else fail Misfit.unknown_book
     if not book.add(deed) { fail Misfit.out_of_place }
