@@ -58,7 +58,7 @@ spec fn own_ids(deeds: [Deed?]) -> [DeedId?] {
 }
 
 // Words stay as they are, and a citation names the deed that its placeholder became.
-spec fn is_filled_in(
+pub spec fn is_filled_in(
   drafted: DraftPhrase,
   filled: Phrase,
   outcomes: Outcomes,
@@ -77,7 +77,7 @@ spec fn is_filled_in(
   }
 }
 
-spec fn became(ids: [DeedId?], placeholder: Int, id: DeedId) -> Bool {
+pub spec fn became(ids: [DeedId?], placeholder: Int, id: DeedId) -> Bool {
   1 <= placeholder <= ids.size and ids[placeholder - 1] == id
 }
 
@@ -132,6 +132,35 @@ pub fn number_drafts(
   deeds
 }
 
+// These are the register's deeds with the ids in `committed`, in that order, and each has the book,
+// length and wording of its draft.
+pub spec fn are_committed(
+  deeds: [Deed?],
+  register: Register,
+  outcomes: Outcomes,
+  transaction: Str,
+  drafts: [Draft?],
+  committed: [DeedId],
+) -> Bool {
+  have_sizes(drafts, deeds)
+    and has_wordings(drafts, deeds, outcomes, transaction)
+    and kept(deeds).size == committed.size
+    and every k in 0..committed.size { register.deed(committed[k]) == kept(deeds)[k] }
+}
+
+// There's a deed of the same book and length for each draft, and for nothing else.
+pub spec fn have_sizes(drafts: [Draft?], deeds: [Deed?]) -> Bool {
+  deeds.size == drafts.size and every i in 0..drafts.size {
+    if drafts[i] is some(draft) {
+      deeds[i] is some(deed)
+        and deed.book == draft.book
+        and page_count(deed.position) == draft.pages
+    } else {
+      deeds[i] is none
+    }
+  }
+}
+
 // For a transaction that an earlier run committed as `committed`, returns the deed for each draft,
 // or none if those deeds aren't what these drafts say.
 pub fn match_drafts(
@@ -142,13 +171,15 @@ pub fn match_drafts(
   committed: [DeedId],
 ) -> List<Deed?>? {
   claim if succeeds and result is some(deeds) {
-    deeds.size == drafts.size
-      and every i in 0..drafts.size { (deeds[i] is none) == (drafts[i] is none) }
-      and has_wordings(drafts, deeds, outcomes, transaction)
+    are_committed(deeds, register, outcomes, transaction, drafts, committed)
   }
 
   var deeds = List<Deed?>(), matched = 0
-  for slot in drafts {
+  for index, slot in drafts {
+    invariant have_sizes(drafts[..index], deeds)
+    invariant matched == kept(deeds).size and matched <= committed.size
+    invariant every k in 0..matched { register.deed(committed[k]) == kept(deeds)[k] }
+
     draft = slot else {
       deeds.push(none)
       continue
@@ -166,7 +197,11 @@ pub fn match_drafts(
   if filled == deeds { filled } else { none }
 }
 
-pub fn ids_of(deeds: [Deed?]) -> List<DeedId?> { deeds.map(slot => slot.map(deed => deed.id())) }
+pub fn ids_of(deeds: [Deed?]) -> List<DeedId?> {
+  claim result == own_ids(deeds)
+
+  deeds.map(slot => slot.map(deed => deed.id()))
+}
 
 // Gives each draft its position, but no wording yet, since it may cite a later draft.
 fn place(register: Register, drafts: [Draft?]) -> List<Deed?> {

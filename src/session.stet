@@ -1,6 +1,7 @@
 // The transactions of one script. Any number of them may be open at once.
-import ./book { DeedId }
+import ./book { Deed, DeedId }
 import ./numbering { Outcomes }
+import ./position { page_count }
 import ./register { Commit, Register }
 import ./transaction { Draft, Placeholder, Transaction }
 
@@ -111,6 +112,30 @@ pub fn Session.commit(edit self, name: Str, register: Register) -> Receipt {
       and @ended.get(name) == numbering.ids_of(slots)
   }
 
+  // The receipt has each remaining draft's placeholder once, in order, beside that draft's own
+  // deed.
+  claim if succeeds {
+    (old self).open.get(name) is some(transaction)
+      and result.commit.transaction == name
+      and result.placeholders.size == result.commit.deeds.size
+      and every k in 0..result.placeholders.size {
+        @pairs(
+          result.placeholders[k],
+          result.commit.deeds[k],
+          name,
+          transaction.drafts,
+          (old self).ended,
+        ) and (k == 0 or result.placeholders[k - 1].number < result.placeholders[k].number)
+      }
+  }
+
+  // A repeat's receipt has the very deeds that are in the register under that name.
+  claim if succeeds { result.is_repeat == register.commits.has(name) }
+  claim if succeeds and register.commits.get(name) is some(committed) {
+    result.commit.deeds.size == committed.size
+      and every k in 0..committed.size { register.deed(committed[k]) == result.commit.deeds[k] }
+  }
+
   transaction = @open.get(name) else fail Misstep.not_open(name)
   earlier = register.commits.get(name)
   slots = if earlier is some(committed) {
@@ -129,11 +154,46 @@ pub fn Session.commit(edit self, name: Str, register: Register) -> Receipt {
   }
 
   for index, slot in slots {
+    invariant receipt.commit.deeds == numbering.kept(slots[..index])
+    invariant receipt.placeholders.size == receipt.commit.deeds.size
+    invariant every k in 0..receipt.placeholders.size {
+      receipt.placeholders[k].transaction == name
+        and 1 <= receipt.placeholders[k].number <= index
+        and slots[receipt.placeholders[k].number - 1] == receipt.commit.deeds[k]
+        and (k == 0 or receipt.placeholders[k - 1].number < receipt.placeholders[k].number)
+    }
+
     receipt.commit.deeds.push(slot else continue)
     receipt.placeholders.push(Placeholder { transaction: name, number: index + 1 })
   }
 
   receipt
+}
+
+// The deed has the book, length and wording of the placeholder's draft, and is the one that any
+// citation of the placeholder will name.
+spec fn Session.pairs(
+  self,
+  placeholder: Placeholder,
+  deed: Deed,
+  name: Str,
+  drafts: [Draft?],
+  earlier: Outcomes,
+) -> Bool {
+  placeholder.transaction == name
+    and 1 <= placeholder.number <= drafts.size
+    and drafts[placeholder.number - 1] is some(draft)
+    and deed.book == draft.book
+    and page_count(deed.position) == draft.pages
+    and @ended.get(name) is some(ids)
+    and numbering.became(ids, placeholder.number, DeedId {
+      book: deed.book,
+      number: deed.position.number,
+    })
+    and deed.wording.size == draft.wording.size
+    and every j in 0..draft.wording.size {
+      numbering.is_filled_in(draft.wording[j], deed.wording[j], earlier, name, ids)
+    }
 }
 
 spec fn Session.cites_rolled_back(self, name: Str) -> Bool {
