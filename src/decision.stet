@@ -21,6 +21,18 @@ pub fn decide(
   register: Register,
   edit session: Session,
 ) -> Decision {
+  // The register will take the entry, and will then have every deed that the session can cite.
+  claim if succeeds and (old session).is_entered_in(register, []) {
+    (if result.entry is some(entry) { register.accepts(entry) })
+      and if result.entry is some(:commit(new)) {
+        session.is_entered_in(register, new.deeds)
+      } else {
+        session.is_entered_in(register, [])
+      }
+  }
+
+  claim if fails { identical(session, old session) }
+
   if register.refusals.get(fingerprint) is some(reason) {
     answer = "{reason} (as in an earlier run; to try afresh, repeat it as the last line)"
     return Decision { entry: none, answer, is_refusal: true }

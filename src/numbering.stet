@@ -94,11 +94,11 @@ spec fn cite_entered_deeds(drafts: [Draft?], register: Register) -> Bool {
 // The deeds of the drafts that weren't rolled back.
 pub spec fn kept(deeds: [Deed?]) -> [Deed] { deeds.filter_map(slot => slot) }
 
-// Each deed that a placeholder became is in the register.
-pub spec fn are_entered(outcomes: Outcomes, register: Register) -> Bool {
+// Each deed that a placeholder became is in the register, or is about to be entered there.
+pub spec fn are_entered(outcomes: Outcomes, register: Register, pending: [Deed]) -> Bool {
   every _, ids in outcomes {
     every slot in ids {
-      if slot is some(id) { register.deed(id) is not none }
+      if slot is some(id) { register.deed(id) is not none or has_deed(pending, id) }
     }
   }
 }
@@ -122,7 +122,9 @@ pub fn number_drafts(
 
   // The register will take these deeds.
   claim if succeeds { come_next(register.books, kept(result)) }
-  claim if succeeds and are_entered(outcomes, register) { register.knows_citations(kept(result)) }
+  claim if succeeds and are_entered(outcomes, register, []) {
+    register.knows_citations(kept(result))
+  }
 
   placed = place(register, drafts)
   spec unworded = placed

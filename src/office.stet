@@ -3,7 +3,7 @@
 import io
 import json
 import ./journal { Journal, Unreadable }
-import ./register { Entry, Register }
+import ./register { Entry, Register, keeps_deeds }
 
 // The write failed, and it isn't known whether the entry was committed.
 pub data Unconfirmed { cause: io.Error }
@@ -18,13 +18,25 @@ pub fn open(folder: Path) -> Office {
 
 // Shows `decide` the latest register, and saves the entry that it returns, while other runs wait.
 // Unless the failure is `decide`'s own, don't use the office after one.
-pub fn Office.change<E>(edit self, decide: fn(Register) -> Entry? fails E) {
-  turn = @journal.take_turn(record => replay(edit @register, record))
+pub inline fn Office.change<E>(edit self, decide: fn(Register) -> Entry? fails E) {
+  turn = @journal.take_turn(record => {
+    invariant keeps_deeds((old self).register.books, @register.books)
+
+    replay(edit @register, record)
+  })
+
   entry = decide(@register) else return
 
   // This comes first so that the journal never gets an entry that the next run would refuse.
-  @register.apply(entry) catch misfit { panic("a new entry {misfit.message}") }
+  enter(edit @register, entry)
   @journal.append(turn, json.encode(entry)) catch cause { fail Unconfirmed { cause } }
+}
+
+fn enter(edit register: Register, entry: Entry) {
+  // The panic is never reached.
+  proved require register.accepts(entry)
+
+  register.apply(entry) catch misfit { panic("a new entry {misfit.message}") }
 }
 
 fn replay(edit register: Register, record: [u8]) {

@@ -8,6 +8,7 @@ import ./session { Session }
 import ./transaction { Placeholder }
 
 pub type Runner { office: Office, script: Script, session: Session }
+  claim @session.is_entered_in(@office.register, [])
 
 pub fn Runner.new(take office: Office) -> Runner {
   Runner { office, script: Script.new(), session: Session.new() }

@@ -27,6 +27,10 @@ pub type Session { pub readonly open: Map<Text, Transaction> = Map(), ended: Out
 
 pub fn Session.new() -> Session { Session {} }
 
+pub spec fn Session.is_entered_in(self, register: Register, pending: [Deed]) -> Bool {
+  numbering.are_entered(@ended, register, pending)
+}
+
 pub fn Session.is_rolled_back(self, placeholder: Placeholder) -> Bool {
   number = placeholder.number
   if @open.get(placeholder.transaction) is some(transaction) {
@@ -134,6 +138,15 @@ pub fn Session.commit(edit self, name: Str, register: Register) -> Receipt {
   claim if succeeds and register.commits.get(name) is some(committed) {
     result.commit.deeds.size == committed.size
       and every k in 0..committed.size { register.deed(committed[k]) == result.commit.deeds[k] }
+  }
+
+  // The register will take a new commit, and will then have every deed that the session can cite.
+  claim if succeeds and (old self).is_entered_in(register, []) {
+    if result.is_repeat {
+      @is_entered_in(register, [])
+    } else {
+      register.accepts(:commit(result.commit)) and @is_entered_in(register, result.commit.deeds)
+    }
   }
 
   transaction = @open.get(name) else fail Misstep.not_open(name)

@@ -54,7 +54,7 @@ proof fn citations_are_known(
 ) {
   require has_wordings(drafts, deeds, outcomes, transaction), cite_entered_deeds(drafts, register)
   require every i in 0..drafts.size { (drafts[i] is none) == (deeds[i] is none) }
-  claim if are_entered(outcomes, register) { register.knows_citations(kept(deeds)) }
+  claim if are_entered(outcomes, register, []) { register.knows_citations(kept(deeds)) }
 
   prove every slot in deeds {
     if slot is some(deed) { has_deed(kept(deeds), deed.id()) }
