@@ -91,6 +91,47 @@ spec fn cite_entered_deeds(drafts: [Draft?], register: Register) -> Bool {
   }
 }
 
+// Each draft is for a book whose volumes can hold it.
+spec fn fit_their_books(drafts: [Draft?], register: Register) -> Bool {
+  every slot in drafts {
+    if slot is some(draft) {
+      register.books.get(draft.book) is some(book) and draft.pages <= book.volume_pages
+    }
+  }
+}
+
+// Each placeholder that's cited stands for one of these drafts, or for a committed deed.
+spec fn cite_live_placeholders(drafts: [Draft?], outcomes: Outcomes, transaction: Str) -> Bool {
+  every i in 0..drafts.size {
+    if drafts[i] is some(draft) {
+      every phrase in draft.wording {
+        if phrase is :placeholder(cited) {
+          if cited.transaction == transaction {
+            is_live(drafts, cited.number)
+          } else {
+            outcomes.get(cited.transaction) is some(ids) and is_live(ids, cited.number)
+          }
+        }
+      }
+    }
+  }
+}
+
+spec fn is_live<T: Exact>(slots: [T?], placeholder: Int) -> Bool {
+  1 <= placeholder <= slots.size and slots[placeholder - 1] is not none
+}
+
+pub spec fn are_sound(
+  drafts: [Draft?],
+  register: Register,
+  outcomes: Outcomes,
+  transaction: Str,
+) -> Bool {
+  fit_their_books(drafts, register)
+    and cite_entered_deeds(drafts, register)
+    and cite_live_placeholders(drafts, outcomes, transaction)
+}
+
 // The deeds of the drafts that weren't rolled back.
 pub spec fn kept(deeds: [Deed?]) -> [Deed] { deeds.filter_map(slot => slot) }
 
@@ -110,6 +151,7 @@ pub fn number_drafts(
   transaction: Str,
   drafts: [Draft?],
 ) -> List<Deed?> {
+  claim succeeds == are_sound(drafts, register, outcomes, transaction)
   claim if succeeds {
     result.size == drafts.size
       and every i in 0..drafts.size { is_placed(register, drafts, i, result[i]) }
@@ -207,6 +249,7 @@ pub fn ids_of(deeds: [Deed?]) -> List<DeedId?> {
 
 // Gives each draft its position, but no wording yet, since it may cite a later draft.
 fn place(register: Register, drafts: [Draft?]) -> List<Deed?> {
+  claim succeeds == fit_their_books(drafts, register)
   claim if succeeds {
     result.size == drafts.size
       and every i in 0..drafts.size { is_placed(register, drafts, i, result[i]) }
@@ -256,7 +299,10 @@ fn with_wordings(
 ) -> List<Deed?> {
   require deeds.size == drafts.size
   claim if succeeds { has_wordings(drafts, result, outcomes, transaction) }
-  claim if succeeds { cite_entered_deeds(drafts, register) }
+  proved require every i in 0..drafts.size { (deeds[i] is none) == (drafts[i] is none) }
+  claim succeeds
+    == (cite_entered_deeds(drafts, register)
+      and cite_live_placeholders(drafts, outcomes, transaction))
   claim if succeeds {
     every i in 0..drafts.size {
       result[i]?.book == (old deeds)[i]?.book and result[i]?.position == (old deeds)[i]?.position
@@ -265,6 +311,17 @@ fn with_wordings(
 
   citable = Citable { register, outcomes, transaction, own: ids_of(deeds) }
   for index, slot in drafts {
+    invariant have_same_places(old deeds, deeds)
+    invariant every i in 0..index {
+      if drafts[i] is some(draft) {
+        deeds[i] is some(deed)
+          and deed.wording.size == draft.wording.size
+          and every j in 0..draft.wording.size {
+            is_filled_in(draft.wording[j], deed.wording[j], outcomes, transaction, citable.own)
+          }
+      }
+    }
+
     draft = slot else continue
     edit deed = deeds[index] else panic("every draft was placed")
     deed.wording = citable.fill_in(draft.wording) catch fault {
@@ -272,6 +329,7 @@ fn with_wordings(
     }
   }
 
+  prove own_ids(deeds) == citable.own
   deeds
 }
 
@@ -290,9 +348,11 @@ fn Citable.fill_in(self, wording: [DraftPhrase]) -> List<Phrase> {
     }
   }
 
-  claim if succeeds {
-    every phrase in wording {
-      if phrase is :deed(id) { @register.deed(id) is not none }
+  claim succeeds == every phrase in wording {
+    match phrase {
+      :words(_) => true
+      :deed(id) => @register.deed(id) is not none
+      :placeholder(cited) => @deed_for(cited) is not none
     }
   }
 

@@ -93,6 +93,11 @@ pub data NameTaken {}
 pub fn Session.commit(edit self, name: Str, register: Register) -> Receipt {
   claim if (old self).cites_rolled_back(name) { fails }
 
+  // Under a new name, it goes through exactly when its drafts are sound.
+  claim if (old self).open.get(name) is some(transaction) and not register.commits.has(name) {
+    succeeds == numbering.are_sound(transaction.drafts, register, (old self).ended, name)
+  }
+
   // A transaction that's refused stays open, so that it can be mended.
   claim if fails { identical(self, old self) }
 
