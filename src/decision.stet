@@ -1,4 +1,6 @@
 // Decides the statements that depend on the register. It saves nothing itself.
+part proofs/reruns
+
 import ./display
 import ./numbering { BadDraft }
 import ./register { Cancellation, Entry, NewBook, Refusal, Register }
@@ -21,6 +23,41 @@ pub fn decide(
   register: Register,
   edit session: Session,
 ) -> Decision {
+  // A statement that was refused once is refused again.
+  claim if register.refusals.has(fingerprint) {
+    succeeds and result.is_refusal and result.entry is none
+  }
+
+  // A new refusal is saved. Otherwise what's saved is just what was asked for, unless it's there.
+  claim if succeeds and not register.refusals.has(fingerprint) {
+    if result.is_refusal {
+      result.entry is some(:refusal(refusal))
+        and refusal.fingerprint == fingerprint
+        and refusal.reason == result.answer
+    } else {
+      carries_out(result.entry, request, register)
+    }
+  }
+
+  claim if fails or result.is_refusal { identical(session, old session) }
+
+  // A book is refused only for another size, and a cancellation for a missing deed or another
+  // reason.
+  claim if not register.refusals.has(fingerprint) {
+    match request {
+      :book(new_book) => succeeds
+        and result.is_refusal
+          == (register.books.get(new_book.name) is some(book)
+            and book.volume_pages != new_book.volume_pages)
+      :cancel(cancellation) => succeeds
+        and result.is_refusal
+          == (register.deed(cancellation.deed) is none
+            or (register.cancellations.get(cancellation.deed) is some(reason)
+              and reason != cancellation.reason))
+      :commit(_) => true
+    }
+  }
+
   // The register will take the entry, and will then have every deed that the session can cite.
   claim if succeeds and (old session).is_entered_in(register, []) {
     (if result.entry is some(entry) { register.accepts(entry) })
@@ -31,8 +68,6 @@ pub fn decide(
       }
   }
 
-  claim if fails { identical(session, old session) }
-
   if register.refusals.get(fingerprint) is some(reason) {
     answer = "{reason} (as in an earlier run; to try afresh, repeat it as the last line)"
     return Decision { entry: none, answer, is_refusal: true }
@@ -41,6 +76,23 @@ pub fn decide(
   grant(request, register, edit session) catch Refused(refused) {
     entry = Entry.refusal(Refusal { fingerprint, reason: refused.reason })
     Decision { entry, answer: refused.reason, is_refusal: true }
+  }
+}
+
+spec fn carries_out(entry: Entry?, request: Request, register: Register) -> Bool {
+  if is_done(request, register) { return entry is none }
+  match request {
+    :book(asked) => entry is some(:book(saved)) and saved == asked
+    :cancel(asked) => entry is some(:cancel(saved)) and saved == asked
+    :commit(name) => entry is some(:commit(saved)) and saved.transaction == name
+  }
+}
+
+spec fn is_done(request: Request, register: Register) -> Bool {
+  match request {
+    :book(new_book) => register.books.has(new_book.name)
+    :cancel(cancellation) => register.cancellations.has(cancellation.deed)
+    :commit(name) => register.commits.has(name)
   }
 }
 
@@ -78,6 +130,13 @@ fn cancel(cancellation: Cancellation, register: Register) -> Decision {
 }
 
 fn commit(name: Str, register: Register, edit session: Session) -> Decision {
+  // The deeds that are saved are the ones on the clerk's receipt.
+  claim if succeeds {
+    last Session.commit returned receipt
+      and result.answer == describe(receipt)
+      and result.entry == if receipt.is_repeat { none } else { Entry.commit(receipt.commit) }
+  }
+
   receipt = session.commit(name, register) catch failure {
     match failure {
       BadDraft(bad) => fail Refused { reason: explain(name, bad, session) }
