@@ -9,52 +9,126 @@ pub type DraftPhrase = words(Text) | deed(DeedId) | placeholder(Placeholder)
 
 pub data Draft { book: Text, pages: Pages, wording: List<DraftPhrase> }
 
-type Step = savepoint(Text) | drafted(index: Size) | revised(index: Size, previous: Draft)
+// A draft or a revision, and what it replaced.
+data Step { index: Size, previous: Draft? }
+
+// `drafts` is how they stood when it was set. Only proofs keep that copy.
+pub data Savepoint { name: Text, step_count: Size, drafts: ProofOnly<List<Draft?>> }
 
 // The draft with placeholder n is at index n - 1. One that was rolled back leaves a none there.
-pub type Transaction { pub readonly drafts: List<Draft?> = [], steps: List<Step> = [] }
+pub type Transaction {
+  pub readonly drafts: List<Draft?> = [],
+  pub readonly savepoints: List<Savepoint> = [],
+  steps: List<Step> = [],
+  // The drafts at first, and after each step.
+  history: ProofOnly<List<List<Draft?>>> = proof_only([[]]),
+}
   // A placeholder that was rolled back never comes to stand for another draft.
   claim every method { keeps_rollbacks((old self).drafts, @drafts) }
+  // Undoing the steps leads back through the history, and each savepoint is a moment in it.
+  claim @history.size == @steps.size + 1 and are_same(@history[@steps.size], @drafts)
+  claim every k in 0..@steps.size {
+    @steps[k].index < @drafts.size and undoes(@steps[k], @history[k + 1], @history[k])
+  }
+  claim every point in @savepoints {
+    point.step_count <= @steps.size and are_same(@history[point.step_count], point.drafts)
+  }
+  claim every i in 0..@savepoints.size {
+    every j in i..@savepoints.size { @savepoints[i].step_count <= @savepoints[j].step_count }
+  }
 
 pub spec fn keeps_rollbacks(before: [Draft?], after: [Draft?]) -> Bool {
   after.size >= before.size
     and every i in 0..before.size { before[i] is not none or after[i] is none }
 }
 
-pub fn Transaction.new() -> Transaction { Transaction {} }
+spec fn draft_at(drafts: [Draft?], index: Int) -> Draft? {
+  if 0 <= index < drafts.size { drafts[index] } else { none }
+}
+
+// Each placeholder stands for the same draft in both, or for no draft in either.
+pub spec fn are_same(a: [Draft?], b: [Draft?]) -> Bool {
+  every index: Size { draft_at(a, index) == draft_at(b, index) }
+}
+
+spec fn undoes(step: Step, after: [Draft?], before: [Draft?]) -> Bool {
+  draft_at(after, step.index) is not none and every index: Size {
+    draft_at(before, index)
+      == if index == step.index { step.previous } else { draft_at(after, index) }
+  }
+}
+
+pub fn Transaction.new() -> Transaction {
+  claim result.drafts.is_empty() and result.savepoints.is_empty()
+
+  Transaction {}
+}
 
 // Returns the number of the draft's placeholder.
 pub fn Transaction.add(edit self, take draft: Draft) -> Int {
-  @steps.push(:drafted(@drafts.size))
+  claim @drafts == old @drafts + [some(old draft)] and result == @drafts.size
+  claim identical(@savepoints, old @savepoints)
+
+  @steps.push(Step { index: @drafts.size, previous: none })
   @drafts.push(draft)
+  @history = proof_only(@history + [@drafts])
   @drafts.size
 }
 
 // Replaces a draft, which keeps its placeholder. Returns false if there's no such draft any more.
 pub fn Transaction.revise(edit self, number: Int, take draft: Draft) -> Bool {
+  claim result == (draft_at(old @drafts, number - 1) is not none)
+  claim @drafts
+    == if result { (old @drafts).with_item_at(number - 1, old draft) } else { old @drafts }
+  claim identical(@savepoints, old @savepoints)
+
   if not (1 <= number <= @drafts.size) { return false }
   edit current = @drafts[number - 1] else return false
-  @steps.push(:revised(number - 1, replace(edit current, draft)))
+  @steps.push(Step { index: number - 1, previous: replace(edit current, draft) })
+  @history = proof_only(@history + [@drafts])
   true
 }
 
-pub fn Transaction.set_savepoint(edit self, name: Str) { @steps.push(:savepoint(name)) }
+pub fn Transaction.set_savepoint(edit self, name: Str) {
+  claim sets_savepoint(old self, name, self)
+
+  @savepoints.push(Savepoint { name, step_count: @steps.size, drafts: proof_only(@drafts) })
+}
+
+pub spec fn sets_savepoint(before: Transaction, name: Str, after: Transaction) -> Bool {
+  after.drafts == before.drafts
+    and after.savepoints.last() is some(point)
+    and point.name == name
+    and point.drafts == before.drafts
+    and identical(after.savepoints, before.savepoints + [point])
+}
 
 // Undoes all that came after the latest savepoint with this name, which stays set. Returns false if
 // there's no such savepoint.
 pub fn Transaction.roll_back_to(edit self, name: Str) -> Bool {
-  at = @steps.find_last_where(step => step is :savepoint(set) and set == name) else return false
+  claim result == (old @savepoints).any(point => point.name == name)
+  claim if result { rolls_back_to(old self, name, self) } else { identical(self, old self) }
 
-  for step in reverse @steps.split_off(at + 1) {
-    match step {
-      :savepoint(_) => {}
-      :drafted(index) => @drafts[index] = none
-      :revised(index, previous) => {
-        edit current = @drafts[index] else panic("a revision is undone before its draft is")
-        current = previous
-      }
-    }
+  at = @savepoints.find_last_where(point => point.name == name) else return false
+  step_count = @savepoints[at].step_count
+  @savepoints.truncate(at + 1)
+
+  undone = @steps.split_off(step_count)
+  for k, step in reverse undone {
+    invariant @drafts.size == (old @drafts).size and keeps_rollbacks(old @drafts, @drafts)
+    invariant are_same(@drafts, @history[step_count + k])
+
+    @drafts[step.index] = step.previous
   }
 
+  @history = proof_only(@history[..step_count + 1])
   true
+}
+
+// The drafts are as they were at the savepoint, and those made since are rolled back.
+pub spec fn rolls_back_to(before: Transaction, name: Str, after: Transaction) -> Bool {
+  before.savepoints.find_last_where(point => point.name == name) is some(at)
+    and are_same(after.drafts, before.savepoints[at].drafts)
+    and after.drafts.size == before.drafts.size
+    and identical(after.savepoints, before.savepoints[..at + 1])
 }
