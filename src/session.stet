@@ -3,7 +3,7 @@ import ./book { Deed, DeedId }
 import ./numbering { Outcomes }
 import ./position { page_count }
 import ./register { Commit, Register }
-import ./transaction { Draft, Placeholder, Transaction }
+import ./transaction { Draft, Placeholder, Transaction, rolls_back_to, sets_savepoint }
 
 // A step that makes no sense at this point in the script.
 pub type Misstep =
@@ -42,35 +42,72 @@ pub fn Session.is_rolled_back(self, placeholder: Placeholder) -> Bool {
   }
 }
 
+// Every other transaction is as it was.
+spec fn changes_only(before: Session, name: Str, after: Session) -> Bool {
+  every other: Text {
+    other == name
+      or (identical(after.open.get(other), before.open.get(other))
+        and after.ended.get(other) == before.ended.get(other))
+  }
+}
+
 // A name can't be used twice, or a citation of an old placeholder could find a new draft.
 pub fn Session.begin(edit self, name: Str) {
+  claim changes_only(old self, name, self)
+  claim if succeeds {
+    @open[name].drafts.is_empty() and @open[name].savepoints.is_empty()
+  }
+
   if @open.has(name) or @ended.has(name) { fail Misstep.name_in_use(name) }
   @open[name] = Transaction.new()
 }
 
 pub fn Session.draft(edit self, name: Str, draft: Draft) -> Placeholder {
+  claim changes_only(old self, name, self)
+  claim if succeeds {
+    @open[name].drafts == (old @open)[name].drafts + [some(draft)]
+      and identical(@open[name].savepoints, (old @open)[name].savepoints)
+      and result.transaction == name
+      and result.number == @open[name].drafts.size
+  }
+
   edit transaction = @open.get(name) else fail Misstep.not_open(name)
   Placeholder { transaction: name, number: transaction.add(draft) }
 }
 
 pub fn Session.revise(edit self, placeholder: Placeholder, draft: Draft) {
+  claim changes_only(old self, placeholder.transaction, self)
+  claim if succeeds {
+    (old @open).get(placeholder.transaction) is some(was)
+      and @open.get(placeholder.transaction) is some(now)
+      and now.drafts == was.drafts.with_item_at(placeholder.number - 1, draft)
+      and identical(now.savepoints, was.savepoints)
+  }
+
   name = placeholder.transaction
   edit transaction = @open.get(name) else fail Misstep.not_open(name)
   if not transaction.revise(placeholder.number, draft) { fail Misstep.no_draft(placeholder) }
 }
 
 pub fn Session.set_savepoint(edit self, name: Str, savepoint: Str) {
+  claim changes_only(old self, name, self)
+  claim if succeeds { sets_savepoint((old @open)[name], savepoint, @open[name]) }
+
   edit transaction = @open.get(name) else fail Misstep.not_open(name)
   transaction.set_savepoint(savepoint)
 }
 
 pub fn Session.roll_back_to(edit self, name: Str, savepoint: Str) {
+  claim changes_only(old self, name, self)
+  claim if succeeds { rolls_back_to((old @open)[name], savepoint, @open[name]) }
+
   edit transaction = @open.get(name) else fail Misstep.not_open(name)
   if not transaction.roll_back_to(savepoint) { fail Misstep.no_savepoint(savepoint) }
 }
 
 // Ends the transaction, and rolls back all of its placeholders.
 pub fn Session.roll_back(edit self, name: Str) {
+  claim changes_only(old self, name, self)
   claim if succeeds {
     (old self).open.get(name) is some(transaction) and every number in 1..=transaction.drafts.size {
       @is_rolled_back(Placeholder { transaction: name, number })
@@ -91,6 +128,7 @@ pub data NameTaken {}
 // Ends the transaction, and returns the commit for the caller to add to the register. A clerk who
 // was cut off can't know whether a commit was saved, so repeating one gives the same numbers.
 pub fn Session.commit(edit self, name: Str, register: Register) -> Receipt {
+  claim changes_only(old self, name, self)
   claim if (old self).cites_rolled_back(name) { fails }
 
   // Under a new name, it goes through exactly when its drafts are sound.
