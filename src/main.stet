@@ -35,6 +35,9 @@ claim never uses files except [
   journal.Journal.append,
 ]
 
+// So the claims on `settle` cover every entry that's saved.
+claim never uses journal.Journal.append except [Runner.settle]
+
 fn main() -> u8 {
   command = cli.read<Command>("deeds") catch e { return cli.report(e) }
   run(command) catch failure {

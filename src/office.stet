@@ -2,8 +2,9 @@
 // that were given out, so reading it never works them out afresh.
 import io
 import json
+import ./book { DeedId }
 import ./journal { Journal, Unreadable }
-import ./register { Entry, Register, keeps_deeds }
+import ./register { Entry, Register, has_deed }
 
 // The write failed, and it isn't known whether the entry was committed.
 pub data Unconfirmed { cause: io.Error }
@@ -20,7 +21,7 @@ pub fn open(folder: Path) -> Office {
 // Unless the failure is `decide`'s own, don't use the office after one.
 pub inline fn Office.change<E>(edit self, decide: fn(Register) -> Entry? fails E) {
   turn = @journal.take_turn(record => {
-    invariant keeps_deeds((old self).register.books, @register.books)
+    invariant @register.has_deeds_of((old self).register)
 
     replay(edit @register, record)
   })
@@ -35,11 +36,18 @@ pub inline fn Office.change<E>(edit self, decide: fn(Register) -> Entry? fails E
 fn enter(edit register: Register, entry: Entry) {
   // The panic is never reached.
   proved require register.accepts(entry)
+  claim every id: DeedId {
+    if (old register).deed(id) is not none or (entry is :commit(new) and has_deed(new.deeds, id)) {
+      register.deed(id) is not none
+    }
+  }
 
   register.apply(entry) catch misfit { panic("a new entry {misfit.message}") }
 }
 
 fn replay(edit register: Register, record: [u8]) {
+  claim register.has_deeds_of(old register)
+
   entry = json.decode_saved<Entry>(record) catch e {
     fail Unreadable.damaged("an entry can't be read: {e}")
   }

@@ -49,7 +49,7 @@ pub type Register {
     every fingerprint, reason in (old self).refusals { @refusals.get(fingerprint) == reason }
   }
 
-pub spec fn keeps_deeds(before: Map<Text, Book>, after: Map<Text, Book>) -> Bool {
+spec fn keeps_deeds(before: Map<Text, Book>, after: Map<Text, Book>) -> Bool {
   every name, was in before {
     after.get(name) is some(now)
       and now.volume_pages == was.volume_pages
@@ -81,6 +81,10 @@ spec fn adds_key<K: Key, V>(before: Map<K, V>, key: K, after: Map<K, V>) -> Bool
 pub fn Register.new() -> Register { Register {} }
 
 pub fn Register.deed(self, id: DeedId) -> read Deed? { (try @books.get(id.book)).deed(id.number) }
+
+pub spec fn Register.has_deeds_of(self, earlier: Register) -> Bool {
+  every id: DeedId { earlier.deed(id) is none or @deed(id) == earlier.deed(id) }
+}
 
 // The entry can come next.
 pub spec fn Register.accepts(self, entry: Entry) -> Bool {

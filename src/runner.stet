@@ -1,7 +1,9 @@
 // Carries out a script's statements. Only those that depend on the register touch the disk, so
 // drafting never holds up another run.
+import json
 import ./decision { Refused, Request, decide }
 import ./display
+import ./journal { Journal }
 import ./office { Office }
 import ./script { Script, Step }
 import ./session { Session }
@@ -55,6 +57,21 @@ fn Runner.take_step(edit self, name: Str, step: Step) -> Text {
 }
 
 fn Runner.settle(edit self, request: Request) -> Text {
+  // A statement is decided once, in this run's turn, and only the entry that it makes is saved.
+  claim before decide(_, _, _, _) { Journal.take_turn returned _ and not decide called }
+  claim before Journal.append(_, _, record) {
+    last decide returned decision and decision.entry is some(entry) and record == json.encode(entry)
+  }
+
+  // The clerk is told nothing, not even of a refusal, until that entry is durable.
+  claim if succeeds or fails Refused(_) {
+    last decide returned decision and (decision.entry is none or Journal.append returned _)
+  }
+
+  claim if succeeds {
+    last decide returned decision and not decision.is_refusal and result == decision.answer
+  }
+
   fingerprint = @script.fingerprint()
   var answer = "", is_refusal = false
   @office.change(register => {
