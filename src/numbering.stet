@@ -218,11 +218,35 @@ pub fn match_drafts(
     are_committed(deeds, register, outcomes, transaction, drafts, committed)
   }
 
+  // If the committed deeds are what the drafts say, it finds them.
+  claim if are_sound(drafts, register, outcomes, transaction) {
+    succeeds and every deeds: List<Deed?> {
+      if are_committed(deeds, register, outcomes, transaction, drafts, committed) {
+        result == deeds
+      }
+    }
+  }
+
   var deeds = List<Deed?>(), matched = 0
   for index, slot in drafts {
     invariant have_sizes(drafts[..index], deeds)
+    invariant every right: List<Deed?> {
+      if are_committed(right, register, outcomes, transaction, drafts, committed) {
+        deeds == right[..index]
+      }
+    }
+
     invariant matched == kept(deeds).size and matched <= committed.size
     invariant every k in 0..matched { register.deed(committed[k]) == kept(deeds)[k] }
+
+    prove every right: List<Deed?> {
+      if are_committed(right, register, outcomes, transaction, drafts, committed)
+          and slot is not none {
+        matched < committed.size and register.deed(committed[matched]) == right[index]
+      }
+    } by {
+      kept_at(right, index)
+    }
 
     draft = slot else {
       deeds.push(none)
@@ -238,6 +262,10 @@ pub fn match_drafts(
 
   if matched < committed.size { return none }
   filled = with_wordings(deeds, register, outcomes, transaction, drafts)
+  prove if has_wordings(drafts, deeds, outcomes, transaction) { filled == deeds } by {
+    one_wording(drafts, deeds, filled, outcomes, transaction)
+  }
+
   if filled == deeds { filled } else { none }
 }
 

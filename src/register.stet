@@ -49,7 +49,7 @@ pub type Register {
     every fingerprint, reason in (old self).refusals { @refusals.get(fingerprint) == reason }
   }
 
-spec fn keeps_deeds(before: Map<Text, Book>, after: Map<Text, Book>) -> Bool {
+pub spec fn keeps_deeds(before: Map<Text, Book>, after: Map<Text, Book>) -> Bool {
   every name, was in before {
     after.get(name) is some(now)
       and now.volume_pages == was.volume_pages

@@ -1,8 +1,10 @@
 // The transactions of one script. Any number of them may be open at once.
+part proofs/repeats
+
 import ./book { Deed, DeedId }
 import ./numbering { Outcomes }
 import ./position { page_count }
-import ./register { Commit, Register }
+import ./register { Commit, Entry, Register, keeps_deeds }
 import ./transaction { Draft, Placeholder, Transaction, rolls_back_to, sets_savepoint }
 
 // A step that makes no sense at this point in the script.
@@ -181,6 +183,26 @@ pub fn Session.commit(edit self, name: Str, register: Register) -> Receipt {
   claim if succeeds and register.commits.get(name) is some(committed) {
     result.commit.deeds.size == committed.size
       and every k in 0..committed.size { register.deed(committed[k]) == result.commit.deeds[k] }
+  }
+
+  // A repeat goes through if those deeds are what the drafts say.
+  claim if (old self).open.get(name) is some(transaction)
+      and register.commits.get(name) is some(committed)
+      and numbering.are_sound(transaction.drafts, register, (old self).ended, name) {
+    every slots: List<Deed?> {
+      if numbering.are_committed(
+        slots,
+        register,
+        (old self).ended,
+        name,
+        transaction.drafts,
+        committed,
+      ) {
+        succeeds
+          and result.commit.deeds == numbering.kept(slots)
+          and @ended.get(name) == numbering.ids_of(slots)
+      }
+    }
   }
 
   // The register will take a new commit, and will then have every deed that the session can cite.

@@ -1,4 +1,4 @@
-// Why the register takes the deeds that `number_drafts` makes.
+// Why the register takes the deeds that `number_drafts` makes, and `match_drafts` finds them again.
 part of numbering
 
 spec fn have_same_places(before: [Deed?], after: [Deed?]) -> Bool {
@@ -63,4 +63,29 @@ proof fn citations_are_known(
   prove every deed in kept(deeds) {
     any i in 0..deeds.size { deeds[i] == deed }
   }
+}
+
+proof fn kept_at(deeds: [Deed?], index: Int) {
+  require 0 <= index < deeds.size, deeds[index] is not none
+  claim kept(deeds[..index]).size < kept(deeds).size
+    and deeds[index] == kept(deeds)[kept(deeds[..index]).size]
+
+  if index < deeds.size - 1 { kept_at(deeds[..deeds.size - 1], index) }
+}
+
+// Once the deeds have their places, there's only one way to fill in their wordings.
+proof fn one_wording(
+  drafts: [Draft?],
+  a: [Deed?],
+  b: [Deed?],
+  outcomes: Outcomes,
+  transaction: Str,
+) {
+  require have_sizes(drafts, a), have_same_places(a, b)
+  require has_wordings(drafts, a, outcomes, transaction),
+    has_wordings(drafts, b, outcomes, transaction)
+  claim a == b
+
+  prove own_ids(a) == own_ids(b)
+  prove every i in 0..a.size { a[i]?.wording == b[i]?.wording }
 }
