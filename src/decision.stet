@@ -60,12 +60,15 @@ pub fn decide(
 
   // The register will take the entry, and will then have every deed that the session can cite.
   claim if succeeds and (old session).is_entered_in(register, []) {
-    (if result.entry is some(entry) { register.accepts(entry) })
-      and if result.entry is some(:commit(new)) {
-        session.is_entered_in(register, new.deeds)
-      } else {
-        session.is_entered_in(register, [])
-      }
+    if result.entry is some(entry) { register.accepts(entry) }
+  }
+
+  claim if succeeds and (old session).is_entered_in(register, []) {
+    if result.entry is some(:commit(new)) {
+      session.is_entered_in(register, new.deeds)
+    } else {
+      session.is_entered_in(register, [])
+    }
   }
 
   if register.refusals.get(fingerprint) is some(reason) {

@@ -3,7 +3,7 @@
 import io
 import json
 import ./book { DeedId }
-import ./journal { Journal, Unreadable }
+import ./journal { Journal, Turn, Unreadable }
 import ./register { Entry, Register, has_deed }
 
 // The write failed, and it isn't known whether the entry was committed.
@@ -20,17 +20,22 @@ pub fn open(folder: Path) -> Office {
 // Shows `decide` the latest register, and saves the entry that it returns, while other runs wait.
 // Unless the failure is `decide`'s own, don't use the office after one.
 pub inline fn Office.change<E>(edit self, decide: fn(Register) -> Entry? fails E) {
-  turn = @journal.take_turn(record => {
-    invariant @register.has_deeds_of((old self).register)
-
-    replay(edit @register, record)
-  })
-
+  turn = @take_turn()
   entry = decide(@register) else return
 
   // This comes first so that the journal never gets an entry that the next run would refuse.
   enter(edit @register, entry)
   @journal.append(turn, json.encode(entry)) catch cause { fail Unconfirmed { cause } }
+}
+
+fn Office.take_turn(edit self) -> Turn {
+  claim @register.has_deeds_of(old @register)
+
+  @journal.take_turn(record => {
+    invariant @register.has_deeds_of((old self).register)
+
+    replay(edit @register, record)
+  })
 }
 
 fn enter(edit register: Register, entry: Entry) {

@@ -88,6 +88,8 @@ pub spec fn Register.has_deeds_of(self, earlier: Register) -> Bool {
 
 // The entry can come next.
 pub spec fn Register.accepts(self, entry: Entry) -> Bool {
+  opaque
+
   match entry {
     :book(new_book) => not @books.has(new_book.name)
     :commit(commit) => not @commits.has(commit.transaction)

@@ -75,7 +75,12 @@ fn Runner.settle(edit self, request: Request) -> Text {
   fingerprint = @script.fingerprint()
   var answer = "", is_refusal = false
   @office.change(register => {
+    // Other runs have only added deeds.
+    prove @session.is_entered_in(register, [])
     decision = decide(request, fingerprint, register, edit @session)
+
+    // So the register will take the entry.
+    prove if decision.entry is some(entry) { register.accepts(entry) }
     answer = take decision.answer
     is_refusal = decision.is_refusal
     decision.entry

@@ -30,6 +30,8 @@ pub type Session { pub readonly open: Map<Text, Transaction> = Map(), ended: Out
 pub fn Session.new() -> Session { Session {} }
 
 pub spec fn Session.is_entered_in(self, register: Register, pending: [Deed]) -> Bool {
+  opaque
+
   numbering.are_entered(@ended, register, pending)
 }
 
