@@ -8,7 +8,11 @@ pub type Phrase = words(Text) | citation(DeedId)
 
 pub data Deed { book: Text, position: Position, wording: List<Phrase> }
 
-pub fn Deed.id(self) -> DeedId { DeedId { book: @book, number: @position.number } }
+pub fn Deed.id(self) -> DeedId {
+  claim result.book == @book and result.number == @position.number
+
+  DeedId { book: @book, number: @position.number }
+}
 
 pub type Book { pub readonly volume_pages: Pages, pub readonly deeds: List<Deed> = [] }
   // The numbers have no gaps or repeats.
@@ -35,7 +39,11 @@ spec fn ends_before(earlier: Position, later: Position) -> Bool {
 
 pub fn Book.new(volume_pages: Pages) -> Book { Book { volume_pages } }
 
-pub fn Book.last_position(self) -> Position { @deeds.last()?.position else position.start }
+pub fn Book.last_position(self) -> Position {
+  claim result == position_before(@deeds, @deeds.size)
+
+  @deeds.last()?.position else position.start
+}
 
 pub fn Book.deed(self, number: Int) -> read Deed? {
   if 1 <= number <= @deeds.size { @deeds[number - 1] } else { none }

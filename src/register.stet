@@ -80,7 +80,17 @@ spec fn adds_key<K: Key, V>(before: Map<K, V>, key: K, after: Map<K, V>) -> Bool
 
 pub fn Register.new() -> Register { Register {} }
 
-pub fn Register.deed(self, id: DeedId) -> read Deed? { (try @books.get(id.book)).deed(id.number) }
+pub fn Register.deed(self, id: DeedId) -> read Deed? {
+  // It finds the deed with that book and number, if there is one, and never another.
+  claim if result is some(deed) { deed.book == id.book and deed.position.number == id.number }
+  claim if @books.get(id.book) is some(book) and 1 <= id.number <= book.deeds.size {
+    result == book.deeds[id.number - 1]
+  } else {
+    result is none
+  }
+
+  (try @books.get(id.book)).deed(id.number)
+}
 
 pub spec fn Register.has_deeds_of(self, earlier: Register) -> Bool {
   every id: DeedId { earlier.deed(id) is none or @deed(id) == earlier.deed(id) }
