@@ -330,6 +330,30 @@ test "other deeds can't be committed under a name that's taken" with scenarios {
   })
 }
 
+// Earlier builds wrote these bytes. If they stop being read this way, so will real offices.
+const saved_journal = [
+  `82cb8031 {"book":{"name":"sales","volume_pages":10}}`,
+  `daeba516 {"commit":{"transaction":"elm","deeds":[{"book":"sales","position":{"number":1,"volume":1,"first_page":1,"last_page":4},"wording":[{"words":"See "},{"citation":{"book":"sales","number":1}}]}]}}`,
+  `d99687d0 {"cancel":{"deed":{"book":"sales","number":1},"reason":"Void"}}`,
+  `5d1633fd {"refusal":{"fingerprint":"966e46f9b849daf0b54ec67ab04fc7c1d1bf48bbf6c0fbf090fb67abe234b6b4","reason":"sales/2 doesn't exist"}}`,
+]
+
+test "an office that an earlier build saved is still read" with scenarios {
+  with_office(() => {
+    write_file("office/journal", text_of(saved_journal))
+    write_file("office/head", `{"size":466,"checksum":1561736189}`)
+
+    expect run_command("register office") == answers([
+      "Book sales: 1 deed, in volumes of 10 pages",
+      "Volume 1",
+      "  No. 1, pp. 1-4: See sales/1 (vol. 1, pp. 1-4)",
+      "    CANCELLED: Void",
+    ])
+    expect play(["cancel sales/2 Lost"]).stdout
+      == "line 1 refused: sales/2 doesn't exist{as_before}\n"
+  })
+}
+
 // Each of these is saved as a script that makes one change. The office already has sales/1.
 table Change | script: Str {
   book       | "book wills 5"
