@@ -339,7 +339,6 @@ fn with_wordings(
 
   citable = Citable { register, outcomes, transaction, own: ids_of(deeds) }
   for index, slot in drafts {
-    invariant have_same_places(old deeds, deeds)
     invariant every i in 0..index {
       if drafts[i] is some(draft) {
         deeds[i] is some(deed)
@@ -357,6 +356,7 @@ fn with_wordings(
     }
   }
 
+  // No number has changed since the citations were filled in.
   prove own_ids(deeds) == citable.own
   deeds
 }

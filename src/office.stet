@@ -31,11 +31,7 @@ pub inline fn Office.change<E>(edit self, decide: fn(Register) -> Entry? fails E
 fn Office.take_turn(edit self) -> Turn {
   claim @register.has_deeds_of(old @register)
 
-  @journal.take_turn(record => {
-    invariant @register.has_deeds_of((old self).register)
-
-    replay(edit @register, record)
-  })
+  @journal.take_turn(record => replay(edit @register, record))
 }
 
 fn enter(edit register: Register, entry: Entry) {

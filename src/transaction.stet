@@ -115,7 +115,6 @@ pub fn Transaction.roll_back_to(edit self, name: Str) -> Bool {
 
   undone = @steps.split_off(step_count)
   for k, step in reverse undone {
-    invariant @drafts.size == (old @drafts).size and keeps_rollbacks(old @drafts, @drafts)
     invariant are_same(@drafts, @history[step_count + k])
 
     @drafts[step.index] = step.previous

@@ -14,7 +14,6 @@ proof fn wording_moves_nothing(books: Map<Text, Book>, before: [Deed?], after: [
   kept_places(before, after)
   prove every i in 0..kept(after).size { comes_next(books, kept(after)[..i], kept(after)[i]) } by {
     name = kept(after)[i].book
-    prove comes_next(books, kept(before)[..i], kept(before)[i])
     if books.get(name) is some(book) {
       same_last_position(book, name, kept(before)[..i], kept(after)[..i])
     }
@@ -85,7 +84,4 @@ proof fn one_wording(
   require has_wordings(drafts, a, outcomes, transaction),
     has_wordings(drafts, b, outcomes, transaction)
   claim a == b
-
-  prove own_ids(a) == own_ids(b)
-  prove every i in 0..a.size { a[i]?.wording == b[i]?.wording }
 }
