@@ -4,7 +4,7 @@
 SPEC.md is a short brief, so these were decided here. The owner may want otherwise.
 
 - **What if a script is run again after a kill?** A clerk who was cut off can't know whether the last commit was saved, and a duplicate deed could never be removed. So a committed transaction's name is taken for good: the same deeds get the same numbers back, and other deeds are refused.
-- **What if a statement was refused the first time?** It's refused in every later run of that script, even if the book or deed that it lacked now exists, because the script may have gone on to enter the deed another way. An office can't tell that from a clerk who means to try again, who has to repeat the line.
+- **What if a statement was refused the first time?** It's refused in every later run of that script, even if the book or deed that it lacked now exists, because the script may have gone on to enter the deed another way. An office can't tell that from a clerk who means to try again, who has to repeat the line at the script's end.
 - **When are two scripts the same?** As far as their statements are, from the top, leaving out comments and blank lines. So a script that's edited is a new one from that line on, and its refused statements below that are tried afresh. So are those refused before offices saved refusals.
 - **May a transaction cite another's placeholder?** Yes, within one script. It can't commit until the other has, so two that cite each other can't commit until one drops its citation.
 - **What does a cancellation do?** It marks the deed, which keeps its number, pages and wording. Citations of it stand, and new deeds may cite it.
@@ -18,7 +18,7 @@ SPEC.md is a short brief, so these were decided here. The owner may want otherwi
 4. A transaction that still cites a rolled-back placeholder can't commit.
 5. Every citation names the deed that the clerk meant.
 6. A transaction is in the register whole or not at all, and a number that was shown to anyone survives a kill or a power cut.
-7. Running a script again never enters a deed twice, and never carries out a statement that it was refused.
+7. Running a script again never enters a deed twice, or carries out a statement that an earlier run of it refused.
 
 ## Other rules
 - A name, whether of a book, a transaction or a savepoint, is one word with no control characters and none of `{ } # / :`. Names are compared exactly.

@@ -77,20 +77,39 @@ second and up to 1 GB of memory to read.
 **Proved,** of the engine in memory:
 - Each book's numbers run from 1 with no gaps or repeats. No deed straddles two volumes or shares a
   page, and a new volume opens only for a deed that won't fit.
-- No change to the register removes, moves or rewords a deed, or undoes a cancellation.
+- No change to the register removes, moves or rewords a deed, or undoes a cancellation. A commit adds
+  exactly its deeds, a cancellation marks only the deed that it names, and a refusal touches no book.
 - A new commit makes one deed for each remaining draft, of the same book and length, and numbers them
   in the order that they were drafted. It replaces each placeholder that they cite with the deed that
-  the placeholder became.
-- A transaction that cites a rolled-back placeholder can't commit, and such a placeholder never comes
-  back. Which drafts a rollback to a savepoint undoes is only tested.
+  the placeholder became. It's refused only for a missing book, a deed longer than a volume, or a
+  citation that has no deed.
+- A commit's receipt pairs each placeholder with its own deed, and those are the deeds that are
+  saved. Putting the receipt into words is only tested.
+- A rollback to a savepoint leaves the drafts just as they were when it was set, and no step changes
+  another transaction. A transaction that cites a rolled-back placeholder can't commit, and such a
+  placeholder never comes back.
+- The register takes every entry that a script makes, so none is turned away after it's numbered.
+- A statement that's tried a second time enters no book, deed or cancellation, whatever was entered
+  in between. If it was refused, it's refused again, and a commit of the same drafts gets the same
+  deeds back. Recognizing a line as the same statement of the same script is only tested.
+
+**Proved,** of the order of the program's calls:
+- A book, commit or cancellation is decided after the run has taken its turn at the journal, and the
+  clerk is answered only once its entry, or its refusal, has been appended. An append syncs the
+  journal before it replaces the head. That this is enough to survive a crash is only tested.
+
+The proofs don't rule out every panic, such as one for lack of memory.
 
 **Checked on every change, and again whenever the journal is read:** that each deed has the position
 that comes next in its book, and that each citation names a deed that exists. The first proof above
-rests on this check.
+rests on this check, so it also holds for a journal that the program didn't write.
 
 **Only tested:**
-- Reading scripts, printing registers, and that a sound commit is never refused. Generated scripts
-  are compared with a plain model.
-- That commits are whole and lasting, that runs take turns, and that running a script again enters
-  nothing twice. The tests simulate kills, power cuts and failing disks, and kill the built program.
-- That damage to the files is found.
+- Reading scripts, passing each statement to the right step, and printing answers and registers.
+  Generated scripts are compared with a plain model.
+- That all runs of a whole script get the same answers. Generated scripts are run many times over,
+  overlapping and cut off, while other scripts make the books and deeds that they lacked.
+- That commits and refusals are whole and lasting, and that runs take turns. The tests simulate kills,
+  power cuts and failing disks, and kill the built program.
+- That the journal reads back as it was written, even by an earlier build, and that damage to the
+  files is found.
