@@ -81,8 +81,8 @@ second and up to 1 GB of memory to read.
   exactly its deeds, a cancellation marks only the deed that it names, and a refusal touches no book.
 - A new commit makes one deed for each remaining draft, of the same book and length, and numbers them
   in the order that they were drafted. It replaces each placeholder that they cite with the deed that
-  the placeholder became. It's refused only for a missing book, a deed longer than a volume, or a
-  citation that has no deed.
+  the placeholder became. On its first try it's refused only for a missing book, a deed longer than
+  a volume, or a citation that has no deed.
 - A commit's receipt pairs each placeholder with its own deed, and those are the deeds that are
   saved. Putting the receipt into words is only tested.
 - A rollback to a savepoint leaves the drafts just as they were when it was set, and no step changes

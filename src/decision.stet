@@ -39,10 +39,17 @@ pub fn decide(
     }
   }
 
+  // The deeds that are saved are the ones on the clerk's receipt.
+  claim if succeeds and request is :commit(_) and not result.is_refusal {
+    last Session.commit returned receipt
+      and result.answer == describe(receipt)
+      and result.entry == if receipt.is_repeat { none } else { Entry.commit(receipt.commit) }
+  }
+
   claim if fails or result.is_refusal { identical(session, old session) }
 
-  // A book is refused only for another size, and a cancellation for a missing deed or another
-  // reason.
+  // A book is refused only for another size, a cancellation for a missing deed or another reason,
+  // and a new commit for an unsound draft.
   claim if not register.refusals.has(fingerprint) {
     match request {
       :book(new_book) => succeeds
@@ -54,15 +61,18 @@ pub fn decide(
           == (register.deed(cancellation.deed) is none
             or (register.cancellations.get(cancellation.deed) is some(reason)
               and reason != cancellation.reason))
-      :commit(_) => true
+      :commit(name) => if (old session).open.has(name) and not register.commits.has(name) {
+        succeeds and result.is_refusal != (old session).has_sound_drafts(name, register)
+      }
     }
   }
 
-  // The register will take the entry, and will then have every deed that the session can cite.
+  // The register will take the entry.
   claim if succeeds and (old session).is_entered_in(register, []) {
     if result.entry is some(entry) { register.accepts(entry) }
   }
 
+  // It will then have every deed that the session can cite.
   claim if succeeds and (old session).is_entered_in(register, []) {
     if result.entry is some(:commit(new)) {
       session.is_entered_in(register, new.deeds)
@@ -133,13 +143,6 @@ fn cancel(cancellation: Cancellation, register: Register) -> Decision {
 }
 
 fn commit(name: Str, register: Register, edit session: Session) -> Decision {
-  // The deeds that are saved are the ones on the clerk's receipt.
-  claim if succeeds {
-    last Session.commit returned receipt
-      and result.answer == describe(receipt)
-      and result.entry == if receipt.is_repeat { none } else { Entry.commit(receipt.commit) }
-  }
-
   receipt = session.commit(name, register) catch failure {
     match failure {
       BadDraft(bad) => fail Refused { reason: explain(name, bad, session) }

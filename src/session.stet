@@ -136,8 +136,8 @@ pub fn Session.commit(edit self, name: Str, register: Register) -> Receipt {
   claim if (old self).cites_rolled_back(name) { fails }
 
   // Under a new name, it goes through exactly when its drafts are sound.
-  claim if (old self).open.get(name) is some(transaction) and not register.commits.has(name) {
-    succeeds == numbering.are_sound(transaction.drafts, register, (old self).ended, name)
+  claim if (old self).open.has(name) and not register.commits.has(name) {
+    if (old self).has_sound_drafts(name, register) { succeeds } else { fails numbering.BadDraft(_) }
   }
 
   // A transaction that's refused stays open, so that it can be mended.
@@ -274,6 +274,11 @@ spec fn Session.pairs(
     and every j in 0..draft.wording.size {
       numbering.is_filled_in(draft.wording[j], deed.wording[j], earlier, name, ids)
     }
+}
+
+pub spec fn Session.has_sound_drafts(self, name: Str, register: Register) -> Bool {
+  @open.get(name) is some(transaction)
+    and numbering.are_sound(transaction.drafts, register, @ended, name)
 }
 
 spec fn Session.cites_rolled_back(self, name: Str) -> Bool {
