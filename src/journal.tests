@@ -43,6 +43,19 @@ test "a journal has to be created, and creating it again loses nothing" {
   expect all_records() == ["one"]
 }
 
+test "a journal whose creation was cut short survives a power cut in its first append" {
+  Fs.failing_changes = [each(0..10)]
+  create("office") catch _ {}
+  Fs.failing_changes = []
+
+  Disk.power_loss_after = each(0..5)
+  add("one") catch _ {}
+  Disk.restart(0)
+
+  create("office")
+  expect all_records().is_empty()
+}
+
 test "a line that never got its head is ignored, and then replaced" {
   create_with(["one"])
   head = io.read("office/head")
