@@ -110,3 +110,57 @@ test "a run notices that its office was replaced" {
 
   expect unread(edit journal) fails Unreadable.damaged(_)
 }
+
+type ChangeCount = Int where 0 <= it <= 10
+type Mishap = nothing | failure(after: ChangeCount) | power_cut(after: ChangeCount, seed: u8)
+type Job = create | read | add_line | add_long_line
+
+// Returns the records that the job's user now knows to be committed.
+fn do_job(job: Job, name: Str) -> List<Text> {
+  match job {
+    :create => {
+      create("office")
+      []
+    }
+    :read => all_records()
+    :add_line | :add_long_line => {
+      // A long line reaches into new blocks of the disk, which a failed sync treats differently.
+      record = name.pad_end(if job is :add_long_line { 5000 } else { 0 })
+      add(record)
+      [record]
+    }
+  }
+}
+
+// Any job may build on what an earlier one left unfinished.
+test "no series of mishaps damages a journal or loses a record" (jobs: List<(Job, Mishap)>) {
+  var known = Set<Text>()
+  first = (Job.create, Mishap.failure(each(0..10)))
+  for index, (job, mishap) in [first][..] + jobs.first_items(6) {
+    match mishap {
+      :nothing => {}
+      :failure(after) => Fs.failing_changes = [after]
+      :power_cut(after, _) => Disk.power_loss_after = after
+    }
+
+    records = do_job(job, "record {index}") catch failure {
+      match failure {
+        Unreadable(:no_office) => expect known.is_empty()
+        Unreadable(:damaged(_)) => fail failure
+        io.Error(_) => expect mishap is not :nothing
+      }
+
+      []
+    }
+
+    known.extend(records)
+    Fs.failing_changes = []
+    if mishap is :power_cut(_, seed) { Disk.restart(seed) }
+  }
+
+  Disk.restart(0)
+  create("office")
+  add("last")
+  records = all_records()
+  expect Set.of(records).has_all(known) and records.last() == "last"
+}
