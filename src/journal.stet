@@ -95,9 +95,10 @@ fn Journal.catch_up<E>(edit self, replay: fn([u8]) fails E) {
   file = io.open("{@folder}/journal")
   if file.size() < head.size { fail Unreadable.damaged("the journal has lost its end") }
 
-  // A writer may have been killed between its rename and its sync. Nobody may see its numbers while
-  // a power cut could still take them back.
-  if head != @end { io.sync(@folder) }
+  // Whoever saved the head may have been killed between its rename and its sync. Nobody may show
+  // its numbers or add to it while a power cut could still take it back. A run starts out at the
+  // empty head, so it can't tell whether it has seen that one before.
+  if head != @end or head == empty { io.sync(@folder) }
 
   var reader = file.reader(at: @end.size)
   while @end.size < head.size {
