@@ -1,4 +1,5 @@
 import system { FakeDisk }
+import tasks
 
 with Fs, Disk, FileInfo, FileControl = FakeDisk.new()
 
@@ -109,6 +110,23 @@ test "a run notices that its office was replaced" {
   create_with(["uno", "dos"].first_items(each(0..=2)))
 
   expect unread(edit journal) fails Unreadable.damaged(_)
+}
+
+test "a run can append while another is reading" {
+  create_with(["one"])
+  var journal = Journal.new("office")
+  (_, waited) = tasks.all(
+    () => journal.read(_ => { _ = tasks.sleep(10s) }),
+    () => {
+      _ = tasks.sleep(1s)
+      began = Clock.monotonic()
+      add("two")
+      Clock.monotonic() - began
+    },
+  )
+
+  expect waited < 1s
+  expect unread(edit journal) == ["two"]
 }
 
 type ChangeCount = Int where 0 <= it <= 10
