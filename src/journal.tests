@@ -129,6 +129,46 @@ test "a run can append while another is reading" {
   expect unread(edit journal) == ["two"]
 }
 
+type Millis = Int where 0 <= it <= 10_000
+data Visit { start: Millis, role: Role }
+type Role = writer | reader(time_per_record: Millis)
+
+const longest_write_ms = 2000  // This leaves time for all the other writers to go first.
+
+// Returns the records that the visitor saw, which for a writer end with its own.
+fn pay_visit(visit: Visit, name: Str) -> List<Text> {
+  _ = tasks.sleep(Duration.from_ms(visit.start))
+  var journal = Journal.new("office"), seen = List<Text>()
+  began = Clock.monotonic()
+  match visit.role {
+    :writer => {
+      journal.append(journal.take_turn(record => seen.push(record.utf8_lossy())), name)
+      seen.push(name)
+      expect Clock.monotonic() - began < Duration.from_ms(longest_write_ms)
+    }
+    :reader(time_per_record) => journal.read(record => {
+      seen.push(record.utf8_lossy())
+      _ = tasks.sleep(Duration.from_ms(time_per_record))
+    })
+  }
+
+  seen
+}
+
+test "readers hold up no writer, and all see the same journal" (drawn: List<Visit>) {
+  visits = drawn.first_items(8)
+  create_with(["one", "two"])
+  seen = tasks.map_index(visits.size, i => pay_visit(visits[i], "record {i}"))
+
+  records = all_records()
+  expect records.size == 2 + visits.count(visit => visit.role is :writer)
+  for i, visit in visits {
+    finished =
+      visits.count(other => other.role is :writer and other.start + longest_write_ms <= visit.start)
+    expect seen[i].size >= 2 + finished and seen[i] == records[..seen[i].size]
+  }
+}
+
 type ChangeCount = Int where 0 <= it <= 10
 type Mishap = nothing | failure(after: ChangeCount) | power_cut(after: ChangeCount, seed: u8)
 type Job = create | read | add_line | add_long_line
