@@ -26,7 +26,7 @@ pub fn Journal.new(folder: Path) -> Journal { Journal { folder } }
 // Makes an empty journal, unless the folder has one already.
 pub fn create(folder: Path) {
   io.make_folders(folder)
-  _lock = io.lock("{folder}/")
+  _lock = lock_office(folder)
   if read_head(folder) is none {
     _ = io.open_to_write("{folder}/journal")
     io.save("{folder}/head", json.encode(empty))
@@ -37,14 +37,18 @@ pub fn create(folder: Path) {
 
 // Passes `replay` each record that's been committed since this run last looked.
 pub fn Journal.read<E>(edit self, replay: fn([u8]) fails E) {
-  _lock = lock(@folder, shared: true)
-  @catch_up(replay)
+  lock = lock_office(@folder)
+  head = @checked_head()
+
+  // Committed lines never change, so other runs needn't wait while they're read.
+  _ = take lock
+  @catch_up(head, replay)
 }
 
 // Like `read`, but then lets this run append.
 pub fn Journal.take_turn<E>(edit self, replay: fn([u8]) fails E) -> Turn {
-  turn = Turn { _lock: lock(@folder, shared: false) }
-  @catch_up(replay)
+  turn = Turn { _lock: lock_office(@folder) }
+  @catch_up(@checked_head(), replay)
   turn
 }
 
@@ -71,10 +75,9 @@ pub fn Journal.append(edit self, take _turn: Turn, record: Str) {
   @line_count += 1
 }
 
-fn lock(folder: Path, shared: Bool) -> io.Lock {
-  io.lock("{folder}/", shared: shared) catch io.Error { reason: :missing, .. } {
-    fail Unreadable.no_office
-  }
+// Even readers don't share it, since shared locks that overlap can keep a writer out for good.
+fn lock_office(folder: Path) -> io.Lock {
+  io.lock("{folder}/") catch io.Error { reason: :missing, .. } { fail Unreadable.no_office }
 }
 
 // Returns none if the folder has neither a head nor any records.
@@ -90,16 +93,28 @@ fn read_head(folder: Path) -> Head? {
   json.decode_saved<Head>(saved) catch _ { fail Unreadable.damaged("the head can't be read") }
 }
 
-fn Journal.catch_up<E>(edit self, replay: fn([u8]) fails E) {
+// Returns the head, once it's durable and agrees with the journal's end. Call it under the lock.
+fn Journal.checked_head(self) -> Head {
   head = read_head(@folder) else fail Unreadable.no_office
   file = io.open("{@folder}/journal")
   if file.size() < head.size { fail Unreadable.damaged("the journal has lost its end") }
+
+  // A crash leaves at most one line past the head, so a second shows that the first was committed.
+  var reader = file.reader(at: head.size)
+  if read_record(edit reader, head) is some((_, end))
+      and read_record(edit reader, end) is not none {
+    fail Unreadable.damaged("the head is older than the journal")
+  }
 
   // Whoever saved the head may have been killed between its rename and its sync. Nobody may show
   // its numbers or add to it while a power cut could still take it back. A run starts out at the
   // empty head, so it can't tell whether it has seen that one before.
   if head != @end or head == empty { io.sync(@folder) }
+  head
+}
 
+fn Journal.catch_up<E>(edit self, head: Head, replay: fn([u8]) fails E) {
+  file = io.open("{@folder}/journal")
   var reader = file.reader(at: @end.size)
   while @end.size < head.size {
     (record, end) = read_record(edit reader, @end)
@@ -111,12 +126,6 @@ fn Journal.catch_up<E>(edit self, replay: fn([u8]) fails E) {
 
   if @end != head {
     fail Unreadable.damaged("the head doesn't match the journal")
-  }
-
-  // A crash leaves at most one line past the head, so a second shows that the first was committed.
-  if read_record(edit reader, head) is some((_, end))
-      and read_record(edit reader, end) is not none {
-    fail Unreadable.damaged("the head is older than the journal")
   }
 }
 
