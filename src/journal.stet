@@ -77,7 +77,9 @@ pub fn Journal.append(edit self, take _turn: Turn, record: Str) {
 
 // Even readers don't share it, since shared locks that overlap can keep a writer out for good.
 fn lock_office(folder: Path) -> io.Lock {
-  io.lock("{folder}/") catch io.Error { reason: :missing, .. } { fail Unreadable.no_office }
+  io.Folder.open_to_edit(folder).lock() catch io.Error { reason: :missing, .. } {
+    fail Unreadable.no_office
+  }
 }
 
 // Returns none if the folder has neither a head nor any records.
