@@ -46,7 +46,18 @@ pub fn decide(
       and result.entry == if receipt.is_repeat { none } else { Entry.commit(receipt.commit) }
   }
 
-  claim if fails or result.is_refusal { identical(session, old session) }
+  // A commit, even a repeat, is refused only if the session refuses it.
+  claim before Session.commit(asked, name, against) {
+    identical(asked, old session) and request == :commit(name) and identical(against, register)
+  }
+
+  claim if request is :commit(_) and not register.refusals.has(fingerprint) {
+    Session.commit called and (succeeds and not result.is_refusal) == (Session.commit returned _)
+  }
+
+  claim if fails or result.is_refusal or request is not :commit(_) {
+    identical(session, old session)
+  }
 
   // A book is refused only for another size, a cancellation for a missing deed or another reason,
   // and a new commit for an unsound draft.

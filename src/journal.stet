@@ -25,6 +25,10 @@ pub fn Journal.new(folder: Path) -> Journal { Journal { folder } }
 
 // Makes an empty journal, unless the folder has one already.
 pub fn create(folder: Path) {
+  // It saves a head only where it has found none, after taking the lock.
+  claim before read_head(_) { lock_office returned _ }
+  claim before io.save(_, _, _) { last read_head returned none }
+
   io.make_folders(folder)
   _lock = lock_office(folder)
   if read_head(folder) is none {
@@ -47,6 +51,10 @@ pub fn Journal.read<E>(edit self, replay: fn([u8]) fails E) {
 
 // Like `read`, but then lets this run append.
 pub fn Journal.take_turn<E>(edit self, replay: fn([u8]) fails E) -> Turn {
+  // It takes the lock, then reads the head, and then reads the journal that far.
+  claim before read_head(_) { lock_office returned _ }
+  claim if succeeds { last read_head returned some(head) and @end == head }
+
   turn = Turn { _lock: lock_office(@folder) }
   @catch_up(@checked_head(), replay)
   turn
@@ -57,7 +65,8 @@ pub fn Journal.append(edit self, take _turn: Turn, record: Str) {
   require not record.has('\n')
 
   // The head never gets ahead of what's on the disk.
-  claim before io.save(_, _, _) { io.File.sync returned _ }
+  claim before io.save(_, _, durable) { durable and io.File.sync returned _ }
+  claim before io.File.sync(_) { io.File.write_at returned _ }
   claim before io.File.write_at(_, _, _) { not io.File.sync called }
   claim if succeeds { io.save returned _ }
 

@@ -49,6 +49,9 @@ fn enter(edit register: Register, entry: Entry) {
 fn replay(edit register: Register, record: [u8]) {
   claim register.has_deeds_of(old register)
 
+  // No entry is passed over.
+  claim if succeeds { Register.apply returned _ }
+
   entry = json.decode_saved<Entry>(record) catch e {
     fail Unreadable.damaged("an entry can't be read: {e}")
   }

@@ -59,6 +59,7 @@ fn Runner.take_step(edit self, name: Str, step: Step) -> Text {
 fn Runner.settle(edit self, request: Request) -> Text {
   // A statement is decided once, in this run's turn, and only the entry that it makes is saved.
   claim before decide(_, _, _, _) { Journal.take_turn returned _ and not decide called }
+  claim before decide(asked, _, _, _) { asked == request }
   claim before Journal.append(_, _, record) {
     last decide returned decision and decision.entry is some(entry) and record == json.encode(entry)
   }
@@ -66,6 +67,10 @@ fn Runner.settle(edit self, request: Request) -> Text {
   // The clerk is told nothing, not even of a refusal, until that entry is durable.
   claim if succeeds or fails Refused(_) {
     last decide returned decision and (decision.entry is none or Journal.append returned _)
+  }
+
+  claim if fails Refused(refused) {
+    last decide returned decision and decision.is_refusal and refused.reason == decision.answer
   }
 
   claim if succeeds {

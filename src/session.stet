@@ -58,6 +58,7 @@ spec fn changes_only(before: Session, name: Str, after: Session) -> Bool {
 // A name can't be used twice, or a citation of an old placeholder could find a new draft.
 pub fn Session.begin(edit self, name: Str) {
   claim changes_only(old self, name, self)
+  claim succeeds == not ((old @open).has(name) or (old @ended).has(name))
   claim if succeeds {
     @open[name].drafts.is_empty() and @open[name].savepoints.is_empty()
   }
@@ -68,6 +69,7 @@ pub fn Session.begin(edit self, name: Str) {
 
 pub fn Session.draft(edit self, name: Str, draft: Draft) -> Placeholder {
   claim changes_only(old self, name, self)
+  claim succeeds == (old @open).has(name)
   claim if succeeds {
     @open[name].drafts == (old @open)[name].drafts + [some(draft)]
       and identical(@open[name].savepoints, (old @open)[name].savepoints)
@@ -81,6 +83,10 @@ pub fn Session.draft(edit self, name: Str, draft: Draft) -> Placeholder {
 
 pub fn Session.revise(edit self, placeholder: Placeholder, draft: Draft) {
   claim changes_only(old self, placeholder.transaction, self)
+  claim succeeds
+    == ((old @open).get(placeholder.transaction) is some(was)
+      and 1 <= placeholder.number <= was.drafts.size
+      and was.drafts[placeholder.number - 1] is not none)
   claim if succeeds {
     (old @open).get(placeholder.transaction) is some(was)
       and @open.get(placeholder.transaction) is some(now)
@@ -95,6 +101,7 @@ pub fn Session.revise(edit self, placeholder: Placeholder, draft: Draft) {
 
 pub fn Session.set_savepoint(edit self, name: Str, savepoint: Str) {
   claim changes_only(old self, name, self)
+  claim succeeds == (old @open).has(name)
   claim if succeeds { sets_savepoint((old @open)[name], savepoint, @open[name]) }
 
   edit transaction = @open.get(name) else fail Misstep.not_open(name)
@@ -103,6 +110,8 @@ pub fn Session.set_savepoint(edit self, name: Str, savepoint: Str) {
 
 pub fn Session.roll_back_to(edit self, name: Str, savepoint: Str) {
   claim changes_only(old self, name, self)
+  claim succeeds
+    == ((old @open).get(name) is some(was) and was.savepoints.any(point => point.name == savepoint))
   claim if succeeds { rolls_back_to((old @open)[name], savepoint, @open[name]) }
 
   edit transaction = @open.get(name) else fail Misstep.not_open(name)
@@ -112,6 +121,8 @@ pub fn Session.roll_back_to(edit self, name: Str, savepoint: Str) {
 // Ends the transaction, and rolls back all of its placeholders.
 pub fn Session.roll_back(edit self, name: Str) {
   claim changes_only(old self, name, self)
+  claim succeeds == (old @open).has(name)
+  claim not @open.has(name)
   claim if succeeds {
     (old self).open.get(name) is some(transaction) and every number in 1..=transaction.drafts.size {
       @is_rolled_back(Placeholder { transaction: name, number })
