@@ -4,8 +4,11 @@
 SPEC.md is a short brief, so these were decided here. The owner may want otherwise.
 
 - **What if a script is run again after a kill?** A clerk who was cut off can't know whether the last commit was saved, and a duplicate deed could never be removed. So a committed transaction's name is taken for good: the same deeds get the same numbers back, and other deeds are refused.
+- **What if two clerks use one name for deeds that read alike?** The second is taken for a repeat. That clerk is told "already committed" with the first one's numbers, and the run exits with 0, so two papers could bear one number. Refusing a repeat from another script would stop that, but also the rerun of a script that was edited above its commit.
 - **What if a statement was refused the first time?** It's refused in every later run of that script, even if the book or deed that it lacked now exists, because the script may have gone on to enter the deed another way. An office can't tell that from a clerk who means to try again, who has to repeat the line at the script's end.
-- **When are two scripts the same?** As far as their statements are, from the top, leaving out comments and blank lines. So a script that's edited is a new one from that line on, and its refused statements below that are tried afresh. So are those refused before offices saved refusals.
+- **When are two scripts the same?** As far as their statements are, from the top, leaving out comments and blank lines. So a script that's edited is a new one from that line on, and its refused statements below that are tried afresh. So are those refused before offices saved refusals. Even one more space between two words counts, and the run can then enter a deed that the script goes on to enter another way. The alternative is for a refusal to stand by its transaction's name and drafts, in any script.
+- **What if a script is cut off within a line?** A last line needs no line ending, so what's left of it is run. If the program that feeds a pipe dies, `book sales 100` can open the book with 10 pages, or a cancellation can keep half its reason, for good. Requiring a line ending would stop that, but refuse files that some editors save.
+- **What if the head is restored without its journal, and is one line behind?** That looks like a crash, so the last entry is dropped and its numbers are given again. The alternative is to take a whole line past the head as committed, after writing and syncing it afresh.
 - **May a transaction cite another's placeholder?** Yes, within one script. It can't commit until the other has, so two that cite each other can't commit until one drops its citation.
 - **What does a cancellation do?** It marks the deed, which keeps its number, pages and wording. Citations of it stand, and new deeds may cite it.
 - **Do numbers start again in a new volume?** No. Pages do.
@@ -29,5 +32,5 @@ SPEC.md is a short brief, so these were decided here. The owner may want otherwi
 - Opening a book again with the same size, or cancelling a deed again for the same reason, succeeds and changes nothing. Another size or reason is refused.
 - A refusal is saved before it's shown, so it takes as long as a commit, and exits with 3 if it can't be saved.
 - A cancellation's reason is plain text, with no citations.
-- The register lists books by name, and prints control characters as U+FFFD.
+- The register lists books by name, and prints control characters, including tabs and the marks that set the direction of text, as U+FFFD.
 - `init` leaves an existing office as it is, and no other command makes one.

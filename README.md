@@ -27,7 +27,8 @@ refused. The register then reads:
       No. 2, pp. 1-40: Sale of 12 Elm Street, paid for by loans/1 (vol. 1, pp. 1-9)
 
 `run` reads standard input if no script is named, and `register` can be given one book's name. Any
-number of runs may use an office at once.
+number of runs may use an office at once. They take turns to save a change, in no fixed order, and
+reading the office holds nobody up.
 
 ## Scripts
 
@@ -60,6 +61,7 @@ or change one higher up, all that was refused below it is tried afresh too.
 | 1 | A statement was refused, and the script went on. A transaction whose commit is refused stays open |
 | 2 | The command line or the script has a mistake. The script stopped there, and its earlier commits stand |
 | 3 | A file couldn't be read or written, or the office is missing or damaged |
+| 141 | `register` was piped to a program that stopped reading, such as `head` |
 
 ## The files
 
@@ -88,6 +90,8 @@ second and up to 1 GB of memory to read.
 - A rollback to a savepoint leaves the drafts just as they were when it was set, and no step changes
   another transaction. A transaction that cites a rolled-back placeholder can't commit, and such a
   placeholder never comes back.
+- A step other than a commit fails only if it begins a name that the script has used, or its
+  transaction, draft or savepoint isn't there.
 - The register takes every entry that a script makes, so none is turned away after it's numbered.
 - A statement that's tried a second time enters no book, deed or cancellation, whatever was entered
   in between. If it was refused, it's refused again, and a commit of the same drafts gets the same
@@ -96,7 +100,8 @@ second and up to 1 GB of memory to read.
 **Proved,** of the order of the program's calls:
 - A book, commit or cancellation is decided after the run has taken its turn at the journal, and the
   clerk is answered only once its entry, or its refusal, has been appended. An append syncs the
-  journal before it replaces the head. That this is enough to survive a crash is only tested.
+  journal before it replaces the head, and `init` saves a head only where it has found none. That this
+  is enough to survive a crash is only tested.
 
 The proofs don't rule out every panic, such as one for lack of memory.
 
@@ -109,7 +114,8 @@ rests on this check, so it also holds for a journal that the program didn't writ
   Generated scripts are compared with a plain model.
 - That all runs of a whole script get the same answers. Generated scripts are run many times over,
   overlapping and cut off, while other scripts make the books and deeds that they lacked.
-- That commits and refusals are whole and lasting, and that runs take turns. The tests simulate kills,
-  power cuts and failing disks, and kill the built program.
+- That commits and refusals are whole and lasting, that runs take turns, and that readers hold up no
+  writer. The tests simulate kills, power cuts and failing disks, also one after another, and kill the
+  built program.
 - That the journal reads back as it was written, even by an earlier build, and that damage to the
   files is found.
