@@ -100,8 +100,8 @@ second and up to 1 GB of memory to read.
 **Proved,** of the order of the program's calls:
 - A book, commit or cancellation is decided after the run has taken its turn at the journal, and the
   clerk is answered only once its entry, or its refusal, has been appended. An append syncs the
-  journal before it replaces the head, and `init` saves a head only where it has found none. That this
-  is enough to survive a crash is only tested.
+  journal before it replaces the head, and `init` saves a head only where it has found none. That
+  this is enough to survive a crash is only tested.
 
 The proofs don't rule out every panic, such as one for lack of memory.
 
@@ -115,7 +115,7 @@ rests on this check, so it also holds for a journal that the program didn't writ
 - That all runs of a whole script get the same answers. Generated scripts are run many times over,
   overlapping and cut off, while other scripts make the books and deeds that they lacked.
 - That commits and refusals are whole and lasting, that runs take turns, and that readers hold up no
-  writer. The tests simulate kills, power cuts and failing disks, also one after another, and kill the
-  built program.
+  writer. The tests simulate kills, power cuts and failing disks, also one after another, and kill
+  the built program.
 - That the journal reads back as it was written, even by an earlier build, and that damage to the
   files is found.
