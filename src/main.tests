@@ -364,6 +364,76 @@ test "an office that an earlier build saved is still read" with scenarios {
   })
 }
 
+const oak_farm_journal = [
+  `9a6cc2c5 {"book":{"name":"sales","volume_pages":100}}`,
+  `08ab806f {"commit":{"transaction":"oak","deeds":[{"book":"sales","position":{"number":1,"volume":1,"first_page":1,"last_page":3},"wording":[{"words":"Sale of Oak Farm"}]}]}}`,
+  `724b2bd6 {"cancel":{"deed":{"book":"sales","number":1},"reason":"The buyer withdrew"}}`,
+]
+
+const head_before_sale = `{"size":54,"checksum":2590819013}`
+const head_after_sale = `{"size":228,"checksum":145457263}`
+const oak_farm = ["oak: begin", "oak: draft sales 3 Sale of Oak Farm", "oak: commit"]
+const elm_street = ["elm: begin", "elm: draft sales 2 Sale of Elm Street", "elm: commit"]
+
+fn with_files(head: Str, lines: Str, scene: fn()) {
+  with_office(() => {
+    write_file("office/journal", lines)
+    write_file("office/head", head)
+    scene()
+  })
+}
+
+test "the register shows a deed that the head has lost" with scenarios {
+  with_files(head_before_sale, text_of(oak_farm_journal[..2]), () => {
+    expect run_command("register office") == answers([
+      "Book sales: 1 deed, in volumes of 100 pages",
+      "Volume 1",
+      "  No. 1, pp. 1-3: Sale of Oak Farm",
+    ])
+  })
+}
+
+test "a deed that the head has lost keeps its number" with scenarios {
+  with_files(head_before_sale, text_of(oak_farm_journal[..2]), () => {
+    expect play(elm_street[..] + oak_farm) == answers([
+      "elm: begun",
+      "elm: drafted elm#1",
+      "elm: committed 1 deed",
+      "  elm#1 is sales/2 (vol. 1, pp. 4-5)",
+      "oak: begun",
+      "oak: drafted oak#1",
+      "oak: already committed 1 deed",
+      "  oak#1 is sales/1 (vol. 1, pp. 1-3)",
+    ])
+    expect run_command("register office") == answers([
+      "Book sales: 2 deeds, in volumes of 100 pages",
+      "Volume 1",
+      "  No. 1, pp. 1-3: Sale of Oak Farm",
+      "  No. 2, pp. 4-5: Sale of Elm Street",
+    ])
+  })
+}
+
+test "a cancellation that the head has lost stands" with scenarios {
+  with_files(head_after_sale, text_of(oak_farm_journal), () => {
+    expect play(["cancel sales/1 Entered by mistake"]) == CommandResult {
+      exit_code: 1,
+      stdout: "line 1 refused: sales/1 is already cancelled, for another reason\n",
+    }
+  })
+}
+
+test "a line past the head isn't committed without its line ending" with scenarios {
+  with_files(head_before_sale, oak_farm_journal[..2].join("\n"), () => {
+    expect play(elm_street) == answers([
+      "elm: begun",
+      "elm: drafted elm#1",
+      "elm: committed 1 deed",
+      "  elm#1 is sales/1 (vol. 1, pp. 1-2)",
+    ])
+  })
+}
+
 // Each of these is saved as a script that makes one change. The office already has sales/1.
 table Change | script: Str {
   book       | "book wills 5"
