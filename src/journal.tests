@@ -169,9 +169,22 @@ test "readers hold up no writer, and all see the same journal" (drawn: List<Visi
   }
 }
 
-type ChangeCount = Int where 0 <= it <= 10
+type ChangeCount = Int where 0 <= it <= 24
 type Mishap = nothing | failure(after: ChangeCount) | power_cut(after: ChangeCount, seed: u8)
 type Job = create | read | add_line | add_long_line
+
+fn Mishap.begin(self) {
+  match self {
+    :nothing => {}
+    :failure(after) => Fs.failing_changes = [after]
+    :power_cut(after, _) => Disk.power_loss_after = after
+  }
+}
+
+fn Mishap.end(self) {
+  Fs.failing_changes = []
+  if self is :power_cut(_, seed) { Disk.restart(seed) }
+}
 
 // Returns the records that the job's user now knows to be committed.
 fn do_job(job: Job, name: Str) -> List<Text> {
@@ -195,12 +208,7 @@ test "no series of mishaps damages a journal or loses a record" (jobs: List<(Job
   var known = Set<Text>()
   first = (Job.create, Mishap.failure(each(0..10)))
   for index, (job, mishap) in [first][..] + jobs.first_items(6) {
-    match mishap {
-      :nothing => {}
-      :failure(after) => Fs.failing_changes = [after]
-      :power_cut(after, _) => Disk.power_loss_after = after
-    }
-
+    mishap.begin()
     records = do_job(job, "record {index}") catch failure {
       match failure {
         Unreadable(:no_office) => expect known.is_empty()
@@ -212,8 +220,7 @@ test "no series of mishaps damages a journal or loses a record" (jobs: List<(Job
     }
 
     known.extend(records)
-    Fs.failing_changes = []
-    if mishap is :power_cut(_, seed) { Disk.restart(seed) }
+    mishap.end()
   }
 
   Disk.restart(0)
@@ -221,4 +228,102 @@ test "no series of mishaps damages a journal or loses a record" (jobs: List<(Job
   add("last")
   records = all_records()
   expect Set.of(records).has_all(known) and records.last() == "last"
+}
+
+// A run that stays open while others come and go.
+type Clerk { journal: Journal, seen: List<Text> = [] }
+
+fn Clerk.new() -> Clerk { Clerk { journal: Journal.new("office") } }
+
+fn Clerk.look(edit self) { @seen.append(unread(edit @journal)) }
+
+fn Clerk.add(edit self, record: Str) {
+  turn = @journal.take_turn(earlier => @seen.push(earlier.utf8_lossy()))
+  @journal.append(turn, record)
+  @seen.push(record)
+}
+
+// Puts back the head that the journal had when these were its only records.
+fn restore_head(records: [Text]) {
+  size = records.sum(record => "01234567 {record}\n".size)
+  io.save("office/head", json.encode(Head { size, checksum: crc.crc32c(0, records.join("")) }))
+}
+
+type Desk = front | back
+type Act = look | add_line | add_long_line | start_again
+type Event = work(Desk, Act, Mishap) | old_head | cache_dropped
+
+fn Clerk.act(edit self, act: Act, name: Str) {
+  match act {
+    :look => @look()
+    :add_line => @add(name)
+    :add_long_line => @add(name.pad_end(5000))
+    :start_again => self = Clerk.new()
+  }
+}
+
+test "a record that was seen keeps its place, through old heads and mishaps" (events: List<Event>) {
+  create_with(["one"])
+  var clerks: List<Clerk> = [Clerk.new(), Clerk.new()], shown: List<Text> = ["one"]
+  for index, event in events.first_items(16) {
+    match event {
+      :cache_dropped => Disk.drop_cache()
+      // With a line that nobody has seen, this head would be two behind, which is damage.
+      :old_head => if io.read("office/journal").count(byte => byte == '\n') == shown.size {
+        restore_head(shown[..shown.size - 1])
+      }
+      :work(desk, act, mishap) => {
+        edit clerk = clerks[Int(desk)]
+        mishap.begin()
+        clerk.act(act, "record {index}") catch io.Error(_) {
+          expect mishap is not :nothing
+          clerk = Clerk.new()
+        }
+
+        mishap.end()
+        if not clerk.seen.is_empty() {
+          expect clerk.seen.first_items(shown.size) == shown
+          shown = clerk.seen
+        }
+
+        if mishap is :power_cut(_, _) { clerks = [Clerk.new(), Clerk.new()] }
+      }
+    }
+  }
+
+  Disk.restart(0)
+  add("last")
+  expect all_records().first_items(shown.size) == shown
+}
+
+// After a failed sync the line reads back, though it's not on the disk and no later sync saves it.
+test "a record whose append failed lasts once anyone has seen it" {
+  create_with(["one"])
+  Fs.failing_changes = [each(0..8)]
+  add("two".pad_end(each(0, 5000))) catch _ {}
+  is_whole = io.read("office/journal").count(byte => byte == '\n') == 2
+
+  Fs.failing_changes = [each(0..16)]
+  seen = all_records() catch io.Error(_) { all_records() }
+  Fs.failing_changes = []
+  expect seen.size == if is_whole { 2 } else { 1 }
+
+  Disk.restart(0)
+  expect all_records() == seen
+}
+
+test "a run that's still open can add to a journal whose head another run half mended" {
+  create("office")
+  var clerk = Clerk.new()
+  clerk.add("one")
+  restore_head([])
+
+  Fs.failing_changes = [each(0..16)]
+  _ = all_records() catch _ { [] }
+  Fs.failing_changes = []
+
+  Disk.power_loss_after = each(0..24)
+  clerk.add("two") catch io.Error(_) {}
+  Disk.restart(0)
+  expect all_records().first_items(clerk.seen.size) == clerk.seen
 }

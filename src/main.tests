@@ -2,7 +2,7 @@
 import tasks
 import server/scenarios {
   CommandResult, becomes_true, check_all_or_nothing, check_concurrent, main_host, power_loss,
-  run_command, start_command, write_file,
+  read_file, run_command, start_command, write_file,
 }
 
 // The office starts with the book `sales`, whose volumes have ten pages.
@@ -496,6 +496,41 @@ test "a number that anyone has seen survives whatever fails" with scenarios {
     now = run_command("register office").stdout.lines()[1..].join("\n")
     expect now.starts_with(seen.stdout.lines()[1..].join("\n"))
     expect now.ends_with("See sales/1 (vol. 1, pp. 1-2)")
+  })
+}
+
+// Runs a script, and then puts back the head from before it.
+fn run_and_restore_head(script: Str) {
+  head = read_file("office/head") else panic("a head")
+  _ = play([script])
+  expect read_file("office/head") != head
+  write_file("office/head", head)
+}
+
+test "whatever fails, an entry of any kind that the head has lost still counts" with scenarios {
+  (script, probe, answer) = each(
+    (Change.book.script, "book wills 6", "wills already has volumes of 5 pages"),
+    (Change.elm.script, Change.oak.script, "oak#1 is sales/4"),
+    (Change.cancel.script, "cancel sales/1 Lost", "already cancelled, for another reason"),
+    ("cancel sales/2 Lost", "cancel sales/2 Lost", as_before),
+  )
+
+  with_scripts(() => {
+    run_and_restore_head(script)
+    first = simulate(() => play([probe]))
+    if first.exit_code is 0 | 1 { expect first.stdout.contains(answer) }
+
+    power_loss()
+    expect play([probe]).stdout.contains(answer)
+  })
+}
+
+test "two commands at once both keep a deed that the head has lost" with scenarios {
+  second = each("run office cancel", "register office", "init office")
+  with_scripts(() => {
+    run_and_restore_head(Change.elm.script)
+    check_concurrent("run office oak", second, reads: ["register office"])
+    expect run_command("register office").stdout.contains("No. 3, pp. 1-7: Cellar")
   })
 }
 
