@@ -66,10 +66,15 @@ or change one higher up, all that was refused below it is tried afresh too.
 ## The files
 
 An office is a folder with two files. `journal` has a checksummed line of JSON for each book, commit,
-cancellation and refusal, and `head` says where the committed lines end. A line past the head is what
-a crash left, and is ignored. Any command that reads damage before the head stops, so that no number
-is given out again. Back up the two files while no script is running, and restore them together,
-since a head that's one line behind looks like a crash.
+cancellation and refusal, and `head` says how much of it is known to be on the disk. A torn or garbled
+line past the head is what a crash left, and is ignored. A bad line before the head is damage, and so
+is a head that's two or more lines behind. Any command that reads damage stops, so that no number is
+given out again. Back up the two files while no script is running, and restore them together.
+
+One whole line past the head counts as committed, whether a kill left it or an older `head` was put
+back. Before `run` or `register` shows anything that rests on it, it replaces the journal with a new
+copy and moves the head up, while other runs wait. That takes the right to write in the office, and
+room for the copy. If it can't be done, the command exits with 3.
 
 Each command reads the whole journal into memory. A million deeds take 200 MB on disk, and about a
 second and up to 1 GB of memory to read.
@@ -102,6 +107,9 @@ second and up to 1 GB of memory to read.
   clerk is answered only once its entry, or its refusal, has been appended. An append syncs the
   journal before it replaces the head, and `init` saves a head only where it has found none. That
   this is enough to survive a crash is only tested.
+- A turn that finds a whole line past the head copies the journal, reads on to the end of that line
+  and then saves the head, before anything is decided. Finding the line is only tested, and so is
+  that a command which just reads takes such a turn.
 
 The proofs don't rule out every panic, such as one for lack of memory.
 
@@ -117,5 +125,6 @@ rests on this check, so it also holds for a journal that the program didn't writ
 - That commits and refusals are whole and lasting, that runs take turns, and that readers hold up no
   writer. The tests simulate kills, power cuts and failing disks, also one after another, and kill
   the built program.
+- That an entry which was shown keeps its place when an older head is put back, through those faults.
 - That the journal reads back as it was written, even by an earlier build, and that damage to the
   files is found.

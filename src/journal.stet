@@ -1,9 +1,11 @@
 // The office's two files. `journal` has a line for each record, which begins with the checksum of
-// that record and all before it. `head` says where the committed lines end.
+// that record and all before it. `head` says how much of it is known to be on the disk.
 //
-// A record is committed when the new head is renamed into place. So a line past the head is what a
-// crash left, and a bad line before it is damage. Without a head, a damaged last line would look
-// like a torn one, and its numbers would be given out again.
+// A bad line past the head is what a crash left, and one before it is damage. Without a head, a
+// damaged last line would look like a torn one, and its numbers would be given out again.
+//
+// One whole line past the head is committed too. A crash may have left it, but so may someone who
+// put back an older head after its numbers were shown.
 import crc
 import io
 import json { Json }
@@ -16,7 +18,12 @@ const empty = Head { size: 0, checksum: 0 }
 pub type Unreadable = no_office | damaged(reason: Text)
 
 // How far this run has read.
-pub type Journal { folder: Path, end: Head = empty, line_count: Size = 0 }
+pub type Journal {
+  folder: Path,
+  end: Head = empty,
+  line_count: Size = 0,
+  last_checked: io.File? = none,  // It's kept open so that no new file can get its identity.
+}
 
 // Keeps other runs out until it's dropped. The journal was read to its end when the turn began.
 pub unique type Turn { _lock: io.Lock }
@@ -42,21 +49,30 @@ pub fn create(folder: Path) {
 // Passes `replay` each record that's been committed since this run last looked.
 pub fn Journal.read<E>(edit self, replay: fn([u8]) fails E) {
   lock = lock_office(@folder)
-  head = @checked_head()
+  (head, end) = @check_end()
 
   // Committed lines never change, so other runs needn't wait while they're read.
   _ = take lock
-  @catch_up(head, replay)
+  if @end != end { @catch_up(head, replay) }
+  if head != end { _ = @take_turn(replay) }  // That mends the head.
 }
 
 // Like `read`, but then lets this run append.
 pub fn Journal.take_turn<E>(edit self, replay: fn([u8]) fails E) -> Turn {
-  // It takes the lock, then reads the head, and then reads the journal that far.
+  // It takes the lock, then reads the head, and then reads the journal that far. If a whole line
+  // follows, it reads that too, and mends the head.
   claim before read_head(_) { lock_office returned _ }
-  claim if succeeds { last read_head returned some(head) and @end == head }
+  claim if succeeds {
+    last Journal.check_end returned (head, end)
+      and last read_head returned some(saved)
+      and head == saved
+      and @end == end
+      and (head == end or Journal.mend_head returned _)
+  }
 
   turn = Turn { _lock: lock_office(@folder) }
-  @catch_up(@checked_head(), replay)
+  (head, end) = @check_end()
+  if head == end { @catch_up(end, replay) } else { @mend_head(end, replay) }
   turn
 }
 
@@ -104,24 +120,43 @@ fn read_head(folder: Path) -> Head? {
   json.decode_saved<Head>(saved) catch _ { fail Unreadable.damaged("the head can't be read") }
 }
 
-// Returns the head, once it's durable and agrees with the journal's end. Call it under the lock.
-fn Journal.checked_head(self) -> Head {
+// Returns the head, once it's durable, and where the committed lines end, which is there or one
+// line further on. Call it under the lock.
+fn Journal.check_end(edit self) -> (Head, Head) {
   head = read_head(@folder) else fail Unreadable.no_office
   file = io.open("{@folder}/journal")
   if file.size() < head.size { fail Unreadable.damaged("the journal has lost its end") }
 
-  // A crash leaves at most one line past the head, so a second shows that the first was committed.
-  var reader = file.reader(at: head.size)
-  if read_record(edit reader, head) is some((_, end))
-      and read_record(edit reader, end) is not none {
-    fail Unreadable.damaged("the head is older than the journal")
+  var reader = file.reader(at: head.size), end = head
+  if read_record(edit reader, head) is some((_, next)) {
+    end = next
+    if read_record(edit reader, end) is not none {
+      fail Unreadable.damaged("the head is older than the journal")
+    }
   }
 
   // Whoever saved the head may have been killed between its rename and its sync. Nobody may show
-  // its numbers or add to it while a power cut could still take it back. A run starts out at the
-  // empty head, so it can't tell whether it has seen that one before.
-  if head != @end or head == empty { io.sync(@folder) }
-  head
+  // its numbers or add to it while a power cut could still take it back. Even a head that this run
+  // has seen may have been lost and mended since, in which case the journal is a new file.
+  is_same_file = @last_checked is some(earlier) and earlier.stat().is_same_file(file.stat())
+  if head != @end or not is_same_file { io.sync(@folder) }
+  @last_checked = file
+  (head, end)
+}
+
+// Reads the line past the head, and makes it as durable as the others. Call it under the lock.
+fn Journal.mend_head<E>(edit self, end: Head, replay: fn([u8]) fails E) {
+  // The head moves only once the journal has a durable copy, and this run has read to the new end.
+  claim before io.copy_file(_, _, durable) { durable }
+  claim before Journal.catch_up(_, _, _) { io.copy_file returned _ }
+  claim before io.save(_, _, durable) { durable and Journal.catch_up returned _ }
+  claim if succeeds { io.save returned _ and @end == end }
+
+  // If the line's sync failed, it reads back though it isn't on the disk, and neither syncing nor
+  // writing it again is sure to save it. Cutting it off first could lose a number that was shown.
+  io.copy_file("{@folder}/journal", "{@folder}/journal")
+  @catch_up(end, replay)
+  io.save("{@folder}/head", json.encode(end))
 }
 
 fn Journal.catch_up<E>(edit self, head: Head, replay: fn([u8]) fails E) {
@@ -145,8 +180,10 @@ fn read_record(edit reader: io.Reader, previous: Head) -> (List<u8>, Head)? {
   line = try reader.read_until('\n')
   record = try line.cut(' ').1
   checksum = crc.crc32c(previous.checksum, record)
-  if not line.starts_with(prefix(checksum)) { return none }
-  (record, Head { size: previous.size + line.size + 1, checksum })
+  end = Head { size: previous.size + line.size + 1, checksum }
+  has_line_ending = reader.position() == end.size
+  if not (has_line_ending and line.starts_with(prefix(checksum))) { return none }
+  (record, end)
 }
 
 fn prefix(checksum: u32) -> Text { "{Int(checksum).hex(8)} " }

@@ -49,26 +49,51 @@ test "a journal whose creation was cut short survives a power cut in its first a
   create("office") catch _ {}
   Fs.failing_changes = []
 
-  Disk.power_loss_after = each(0..5)
+  has_head = io.exists("office/head")
+  changes = each(0..5)
+  Disk.power_loss_after = changes
   add("one") catch _ {}
   Disk.restart(0)
 
+  // The third change syncs the line.
   create("office")
-  expect all_records().is_empty()
+  expect if has_head and changes >= 3 { all_records() == ["one"] } else { all_records().is_empty() }
 }
 
-test "a line that never got its head is ignored, and then replaced" {
-  create_with(["one"])
-  head = io.read("office/head")
-  add("a longer one")
-  io.save("office/head", head)
-  whole = io.read("office/journal")
-  io.save("office/journal", whole[..each(13..=whole.size)])
+test "a torn or garbled line past the head is ignored, and then replaced" {
+  create_with(["one", "a longer one"])
+  if each(true, false) { restore_head(["one"]) } else { restore_head([]) }
+  var bytes = io.read("office/journal")
+  at = each(13..bytes.size)
+  if each(true, false) { bytes.truncate(at) } else { bytes[at] ^= each(1, 0x20, 0x80) }
+  io.save("office/journal", bytes)
   expect all_records() == ["one"]
+  expect io.read("office/journal") == bytes
 
   add("two")
   expect all_records() == ["one", "two"]
   expect io.read("office/journal").size == 26
+}
+
+fn file_stats() -> List<io.Stat> { io.list("office").map(entry => entry.stat) }
+
+test "reading changes no file if the head is up to date" {
+  create_with(["one"])
+  io.open_to_write("office/journal").add(each("", "0123", "01234567 garbled\n"))
+  before = file_stats()
+
+  expect all_records() == ["one"]
+  expect file_stats() == before
+}
+
+test "a damaged journal's head isn't mended" {
+  create_with(["one", "two"])
+  restore_head(["one"])
+  io.open_to_write("office/journal").write_at(9, "x")
+  before = file_stats()
+
+  expect all_records() fails Unreadable.damaged("line 1 of the journal fails its checksum")
+  expect file_stats() == before
 }
 
 test "damage to any byte of either file is found" {

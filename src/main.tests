@@ -2,7 +2,7 @@
 import tasks
 import server/scenarios {
   CommandResult, becomes_true, check_all_or_nothing, check_concurrent, main_host, power_loss,
-  read_file, run_command, start_command, write_file,
+  read_file, run_command, set_disk_fault, start_command, write_file,
 }
 
 // The office starts with the book `sales`, whose volumes have ten pages.
@@ -420,6 +420,19 @@ test "a cancellation that the head has lost stands" with scenarios {
       exit_code: 1,
       stdout: "line 1 refused: sales/1 is already cancelled, for another reason\n",
     }
+  })
+}
+
+test "a deed that the head has lost isn't shown until it can be made to last" with scenarios {
+  command = each("register office", "run office")
+  with_files(head_before_sale, text_of(oak_farm_journal[..2]), () => {
+    set_disk_fault(each(:full, :error))
+    run = run_command(command, input: text_of(oak_farm))
+    expect run.exit_code == 3 and run.stdout == ""
+
+    set_disk_fault(:ok)
+    power_loss()
+    expect run_command("register office").stdout.ends_with("No. 1, pp. 1-3: Sale of Oak Farm\n")
   })
 }
 

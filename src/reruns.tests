@@ -119,7 +119,8 @@ test "all runs of a script get the same answers" (lines: List<Line>, events: Lis
   for edit run in runs { run.advance(script.size, script, edit told) }
 
   // The register has just the deeds and cancellations that the clerk was told of.
-  register = office.open("office").register
+  opened = office.open("office")
+  register = opened.register
   deeds_told = told.sum(answer => answer.count(" (vol. "))
   expect register.books.values().sum(book => book.deeds.size) == deeds_told + rival_deeds
   expect register.cancellations.size
