@@ -119,6 +119,26 @@ test "a mistake stops the script before it can commit" with scenarios {
   })
 }
 
+fn no_ending(line_number: Int) -> Text {
+  "deeds: line {line_number}: the statement has no line ending, so it may have been cut off\n"
+}
+
+test "a last statement needs a line ending on standard input, but not in a file" with scenarios {
+  command = each("run office", "run office -")
+  with_files(`{"size":0,"checksum":0}`, "", () => {
+    expect run_command(command, input: "book loans 50\nbook sales 10") == CommandResult {
+      exit_code: 2,
+      stdout: "book loans has volumes of 50 pages\n",
+      stderr: no_ending(2),
+    }
+
+    write_file("sales.txt", "book sales 100")
+    expect run_command("run office sales.txt") == answers(["book sales has volumes of 100 pages"])
+    expect run_command(command, input: "book wills 20\n# done")
+      == answers(["book wills has volumes of 20 pages"])
+  })
+}
+
 test "an office's folder can be named in any way" with scenarios {
   folder = each("office/", "./office", "office/.", "office/./", "office/../office")
   with_office(() => {
