@@ -139,6 +139,47 @@ test "a last statement needs a line ending on standard input, but not in a file"
   })
 }
 
+const every_kind_of_line = [
+  "book sales 100",
+  " # Für Öz",
+  "Öz: begin",
+  " \t",
+  "Öz: draft sales 12 Café",
+  "Öz: savepoint ab",
+  "Öz: revise #1 sales 3 Inn",
+  "Öz: rollback ab",
+  "Öz: commit",
+  "",
+  "cancel sales/12 Lost",
+  "cancel sales/1 Not signed",
+]
+
+test "wherever standard input is cut off, only its whole lines count" with scenarios {
+  (mark, ending) = each(("", "\n"), ("\u{feff}", "\r\n"))
+  script = every_kind_of_line.map(line => "{line}{ending}").join("")
+  given = script.bytes[..each(0..=script.size)]
+  whole = given[..given.find_last('\n').map(at => at + 1) else 0]
+  rest = given[whole.size..].trim()
+
+  scenarios.run(main, autostart: false, () => {
+    for folder in ["cut", "whole"] { expect run_command("init {folder}") == CommandResult {} }
+    run = run_command("run cut", input: concat([mark, given]))
+    plain = run_command("run whole", input: whole)
+    for file in ["journal", "head"] { expect read_file("cut/{file}") == read_file("whole/{file}") }
+
+    expect plain.exit_code is 0 | 1
+    if rest.is_empty() or rest.starts_with("#") {
+      expect run == plain
+    } else {
+      expect run == CommandResult {
+        exit_code: 2,
+        stdout: plain.stdout.trim_suffix("Öz: abandoned\n"),
+        stderr: no_ending(whole.count(byte => byte == '\n') + 1),
+      }
+    }
+  })
+}
+
 test "an office's folder can be named in any way" with scenarios {
   folder = each("office/", "./office", "office/.", "office/./", "office/../office")
   with_office(() => {
