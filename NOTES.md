@@ -23,8 +23,11 @@ SPEC.md is a short brief, so these were decided here. The owner may want otherwi
 7. Running a script again never enters a deed twice, or carries out a statement that an earlier run of it refused.
 8. A number that anyone was shown is never given to another deed, even if an older `head` is put back by itself.
 9. One whole line past the head is committed. Once a command has shown its entry, or anything that rests on it, the entry survives any kill or power cut. A command that can't make sure of that exits with 3.
+10. Wherever standard input is cut off, the office ends up as if only its whole lines had been given.
 
 ## Other rules
+- A line ending is LF or CR LF. A CR by itself isn't one.
+- Any script that's named by a path counts as a file, and needs no last line ending, even if it's a named pipe.
 - A name, whether of a book, a transaction or a savepoint, is one word with no control characters and none of `{ } # / :`. Names are compared exactly.
 - A script can't begin two transactions with one name, even if the first was rolled back.
 - A savepoint stays set after a rollback to it, and later ones are dropped. Setting one again hides the earlier one with its name.

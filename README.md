@@ -34,6 +34,9 @@ reading the office holds nobody up.
 
 A script has one statement on each line. Blank lines, and lines that begin with `#`, are skipped.
 
+On standard input, a last statement with no line ending is a mistake and isn't carried out, since the
+program that was writing it may have died. A script that's named as a file needs no last line ending.
+
 | Statement | What it does |
 |-|-|
 | `book BOOK PAGES` | Opens a book whose volumes have that many pages |
@@ -120,6 +123,7 @@ rests on this check, so it also holds for a journal that the program didn't writ
 **Only tested:**
 - Reading scripts, passing each statement to the right step, and printing answers and registers.
   Generated scripts are compared with a plain model.
+- That only the whole lines of standard input count. A script is cut off at each of its bytes.
 - That all runs of a whole script get the same answers. Generated scripts are run many times over,
   overlapping and cut off, while other scripts make the books and deeds that they lacked.
 - That commits and refusals are whole and lasting, that runs take turns, and that readers hold up no

@@ -23,6 +23,9 @@ const exit_refused: u8 = 1
 const exit_mistake: u8 = 2
 const exit_trouble: u8 = 3
 
+const byte_order_mark = "\u{feff}"
+const no_line_ending = "the statement has no line ending, so it may have been cut off"
+
 // Something that the user has to correct.
 data Mistake { message: Text }
 
@@ -65,9 +68,8 @@ fn run(command: Command) -> u8 {
 
 fn run_script(folder: Path, script_path: Path?) -> u8 {
   input = io.reader_or_stdin(script_path)
-  var runner = Runner.new(office.open(folder)), line_number = 0, exit_code: u8 = 0
-  input.each_line(line => {
-    line_number += 1
+  var runner = Runner.new(office.open(folder)), exit_code: u8 = 0
+  each_script_line(input, script_path is none, (line_number, line) => {
     answer = (runner.run(line) else return) catch failure {
       match failure {
         Refused(refused) => {
@@ -85,6 +87,30 @@ fn run_script(folder: Path, script_path: Path?) -> u8 {
 
   for name in runner.open_transactions() { io.write_stdout("{name}: abandoned\n") }
   exit_code
+}
+
+// Standard input ends the same way whether its writer finished or died, so there only a line ending
+// shows that a statement is whole.
+fn each_script_line<E>(take input: io.Reader, is_stdin: Bool, handle: fn(Int, [u8]) fails E) {
+  var line_number = 0
+  loop {
+    start = input.position()
+    bytes = input.read_until('\n') else return
+    has_ending = input.position() - start > bytes.size
+    line_number += 1
+
+    var line = bytes[..]
+    if line_number == 1 { line = line.strip_prefix(byte_order_mark) else line }
+    if is_stdin and not has_ending {
+      if script.has_statement(line) {
+        fail Mistake { message: "line {line_number}: {no_line_ending}" }
+      }
+
+      line = line.trim_partial_char()  // A comment may be cut off anywhere.
+    }
+
+    handle(line_number, line)
+  }
 }
 
 fn print_register(folder: Path, only: Text?) {

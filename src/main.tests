@@ -184,7 +184,7 @@ test "an office's folder can be named in any way" with scenarios {
   folder = each("office/", "./office", "office/.", "office/./", "office/../office")
   with_office(() => {
     expect run_command("init {folder}") == CommandResult {}
-    expect run_command("run {folder}", input: "book wills 5").exit_code == 0
+    expect run_command("run {folder}", input: "book wills 5\n").exit_code == 0
     expect run_command("register {folder} wills")
       == answers(["Book wills: 0 deeds, in volumes of 5 pages"])
   })

@@ -40,9 +40,14 @@ pub fn Script.read(edit self, line: [u8]) -> Statement? {
 // run of the script. Offices save these, so the way that they're worked out must never change.
 pub fn Script.fingerprint(self) -> Text { codec.hex(@statements.digest()) }
 
+// The line is neither blank nor a comment.
+pub fn has_statement(line: [u8]) -> Bool {
+  line.trim_start().first() is some(first) and first != '#'
+}
+
 fn parse(line: [u8]) -> Statement? {
   text = (line.utf8() else fail BadSyntax { expected: "UTF-8 text" }).trim()
-  if text.is_empty() or text.starts_with("#") { return none }
+  if not has_statement(text) { return none }
 
   var words = Words { rest: text }
   statement = words.statement()
