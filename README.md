@@ -54,9 +54,7 @@ drafted. `{oak#1}` cites one of another transaction in the script, which has to 
 `{sales/1}` cites a committed deed. Write `{{` and `}}` for plain braces.
 
 After a kill, run the script again. What it had already committed gets the same numbers back, and
-what was refused is refused again, even if it would now go through. To try a refused line afresh,
-repeat it at the end of the script. A script is known by its statements from the top, so if you add
-or change one higher up, all that was refused below it is tried afresh too.
+what was refused is refused again.
 
 | Exit code | Meaning |
 |-|-|
@@ -65,6 +63,23 @@ or change one higher up, all that was refused below it is tried afresh too.
 | 2 | The command line or the script has a mistake. The script stopped there, and its earlier commits stand |
 | 3 | A file couldn't be read or written, or the office is missing or damaged |
 | 141 | `register` was piped to a program that stopped reading, such as `head` |
+
+## Where an office can't know what you meant
+
+**An edited script can enter a deed twice.** A script is known by its statements from the top. If you
+add or change one above a refused line, even by one space between words, that line is tried afresh.
+That's how you add a missing `book` line. But if the script goes on to enter the refused deed under
+another name, it's now entered twice, for good. So take the refused transaction out first.
+
+**Two clerks who use one transaction name can get the same numbers.** If their deeds read alike, the
+second is taken for a repeat, and is told "already committed" with the first one's numbers. That
+isn't a refusal, so the exit code doesn't show it. "Already committed" always means that no new deed
+was entered. Give each matter a name of its own, and if you're told that of a new matter, commit it
+again under another name.
+
+**A refusal stands in an unchanged script,** even once the missing book or deed exists, since the
+script may have gone on to enter the deed another way. To try a refused line afresh, repeat it at the
+end of the script. If its transaction was rolled back, draft the deed there under a new name.
 
 ## The files
 

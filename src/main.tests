@@ -376,6 +376,16 @@ test "a refused line is tried afresh if it's repeated, or the script changes abo
   })
 }
 
+// README.md warns of this. Once the first mortgage is committed, its rollback is a mistake.
+test "one more space tries a refused commit afresh, unless it's taken out" with scenarios {
+  (resume_at, exit_code, deeds) = each((1, 2, "2 deeds"), (5, 0, "1 deed"))
+  with_office(() => {
+    expect play(mortgage_script).exit_code == 1
+    expect play(["book loans  50"][..] + mortgage_script[resume_at..]).exit_code == exit_code
+    expect run_command("register office loans").stdout.starts_with("Book loans: {deeds},")
+  })
+}
+
 test "other deeds can't be committed under a name that's taken" with scenarios {
   first = `elm: draft sales 4 See {#2}`
   second = "elm: draft sales 1 Cellar"
