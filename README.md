@@ -126,8 +126,8 @@ second and up to 1 GB of memory to read.
   journal before it replaces the head, and `init` saves a head only where it has found none. That
   this is enough to survive a crash is only tested.
 - A turn that finds a whole line past the head copies the journal, reads on to the end of that line
-  and then saves the head, before anything is decided. Finding the line is only tested, and so is
-  that a command which just reads takes such a turn.
+  and then saves the head, before anything is decided. It's only tested that the line is found, that
+  those calls get the right files and bytes, and that a command which just reads takes such a turn.
 
 The proofs don't rule out every panic, such as one for lack of memory.
 
