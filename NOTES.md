@@ -5,8 +5,8 @@ None.
 
 ## Rules that must always hold
 1. The deeds in each book are numbered 1, 2, 3 and so on, with no gaps or repeats, whatever work was abandoned.
-2. A deed lies within one volume, on pages of its own, and a new volume opens only when a deed won't fit.
-3. Once a deed has a number, its number, pages and wording never change, even if it's cancelled.
+2. A deed lies within one volume, on pages of its own, and a new volume opens only for a deed that won't fit, or the first after a closing.
+3. Once a deed has a number, its number, pages, date and wording never change, even if it's cancelled.
 4. A transaction that still cites a rolled-back placeholder can't commit.
 5. Every citation names the deed that the clerk meant.
 6. A transaction is in the register whole or not at all, and a number that was shown to anyone survives a kill or a power cut.
@@ -14,13 +14,15 @@ None.
 8. A number that anyone was shown is never given to another deed, even if an older `head` is put back by itself.
 9. One whole line past the head is committed. Once a command has shown its entry, or anything that rests on it, the entry survives any kill or power cut. A command that can't make sure of that exits with 3.
 10. Wherever standard input is cut off, the office ends up as if only its whole lines had been given.
+11. In each book, the dates of the uncancelled deeds never go backwards as the numbers rise, however clerks' work overlaps.
+12. Once a book is closed for a year, no deed is ever added to that year or its volumes, and the closing never changes.
 
 ## Other rules
-- A committed transaction's name is taken for good. In any script, the same deeds get the same numbers back with "already committed", which isn't a refusal, and other deeds are refused.
-- A refused statement is refused in every later run of that script, even if the book or deed that it lacked now exists.
+- A committed transaction's name is taken for good. In any script, the same deeds with the same date get the same numbers back with "already committed", which isn't a refusal, and other deeds are refused.
+- A refused statement is refused in every later run of that script, even if the book or deed that it lacked now exists, or the year that it couldn't close has been closed since.
 - Two scripts are the same as far as their statements are, from the top, leaving out comments, blank lines and the blanks around a statement. From the first line that differs, even by one space between words, refused statements are tried afresh. So are those refused before offices saved refusals.
 - A transaction may cite another's placeholder within one script. It can't commit until the other has, so two that cite each other can't commit until one drops its citation.
-- A cancelled deed keeps its number, pages and wording. Citations of it stand, and new deeds may cite it.
+- A cancelled deed keeps its number, pages, date and wording. Citations of it stand, and new deeds may cite it.
 - Pages start again in a new volume, and numbers don't.
 - A transaction can't commit if one of its deeds is longer than a whole volume.
 - A line ending is LF or CR LF. A CR by itself isn't one.
@@ -29,7 +31,9 @@ None.
 - A script can't begin two transactions with one name, even if the first was rolled back.
 - A savepoint stays set after a rollback to it, and later ones are dropped. Setting one again hides the earlier one with its name.
 - A draft's book, length and citations are checked only at commit.
-- A transaction with no drafts can commit, which takes its name.
+- A transaction with no drafts can commit, which takes its name. It has no deed to date, so it's a repeat with any date or none.
+- A commit with no date may cite a deed of any date.
+- A year whose deeds were all cancelled before it was closed needs no closing, and can't have one. The book's next closing covers them.
 - Opening a book again with the same size, or cancelling a deed again for the same reason, succeeds and changes nothing. Another size or reason is refused.
 - A refusal is saved before it's shown, so it takes as long as a commit, and exits with 3 if it can't be saved.
 - A cancellation's reason is plain text, with no citations.
