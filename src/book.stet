@@ -14,7 +14,11 @@ pub fn Deed.id(self) -> DeedId {
   DeedId { book: @book, number: @position.number }
 }
 
-pub type Book { pub readonly volume_pages: Pages, pub readonly deeds: List<Deed> = [] }
+pub type Book {
+  pub readonly volume_pages: Pages,
+  pub readonly deeds: List<Deed> = [],
+  pub readonly cancellations: Map<Int, Text> = Map(),  // the reason, by the deed's number
+}
   // The numbers have no gaps or repeats.
   claim every i in 0..@deeds.size { @deeds[i].position.number == i + 1 }
   // No deed straddles two volumes.
@@ -27,6 +31,8 @@ pub type Book { pub readonly volume_pages: Pages, pub readonly deeds: List<Deed>
   claim every i in 0..@deeds.size {
     every j in i + 1..@deeds.size { ends_before(@deeds[i].position, @deeds[j].position) }
   }
+  // No deed is cancelled before it's entered.
+  claim every number, _ in @cancellations { 1 <= number <= @deeds.size }
 
 spec fn position_before(deeds: [Deed], index: Int) -> Position {
   if 1 <= index <= deeds.size { deeds[index - 1].position } else { position.start }
@@ -55,7 +61,7 @@ pub fn Book.add(edit self, take deed: Deed) -> Bool {
     == (is_within_volume(old deed.position, @volume_pages)
       and follows((old self).last_position(), old deed.position, @volume_pages))
   claim @deeds == if result { old @deeds + [old deed] } else { old @deeds }
-  claim @volume_pages == old @volume_pages
+  claim @volume_pages == old @volume_pages and identical(@cancellations, old @cancellations)
 
   Position { first_page, last_page, .. } = deed.position
   if not (1 <= first_page <= last_page) { return false }
@@ -64,4 +70,16 @@ pub fn Book.add(edit self, take deed: Deed) -> Bool {
   if @last_position().next(pages, @volume_pages) != deed.position { return false }
   @deeds.push(deed)
   true
+}
+
+pub fn Book.cancel(edit self, number: Int, reason: Str) {
+  proved require 1 <= number <= @deeds.size and not @cancellations.has(number)
+  claim @cancellations.get(number) is some(saved) and saved == reason
+  claim every other: Int {
+    other == number or @cancellations.get(other) == (old @cancellations).get(other)
+  }
+
+  claim @volume_pages == old @volume_pages and @deeds == old @deeds
+
+  @cancellations[number] = reason
 }

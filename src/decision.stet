@@ -70,7 +70,7 @@ pub fn decide(
       :cancel(cancellation) => succeeds
         and result.is_refusal
           == (register.deed(cancellation.deed) is none
-            or (register.cancellations.get(cancellation.deed) is some(reason)
+            or (register.cancellation(cancellation.deed) is some(reason)
               and reason != cancellation.reason))
       :commit(name) => if (old session).open.has(name) and not register.commits.has(name) {
         succeeds and result.is_refusal != (old session).has_sound_drafts(name, register)
@@ -115,7 +115,7 @@ spec fn carries_out(entry: Entry?, request: Request, register: Register) -> Bool
 spec fn is_done(request: Request, register: Register) -> Bool {
   match request {
     :book(new_book) => register.books.has(new_book.name)
-    :cancel(cancellation) => register.cancellations.has(cancellation.deed)
+    :cancel(cancellation) => register.cancellation(cancellation.deed) is not none
     :commit(name) => register.commits.has(name)
   }
 }
@@ -144,7 +144,7 @@ fn cancel(cancellation: Cancellation, register: Register) -> Decision {
   if register.deed(cancellation.deed) is none { fail Refused { reason: "{name} doesn't exist" } }
 
   answer = "{name} is cancelled"
-  earlier = register.cancellations.get(cancellation.deed)
+  earlier = register.cancellation(cancellation.deed)
     else return Decision { entry: Entry.cancel(cancellation), answer }
   if earlier != cancellation.reason {
     fail Refused { reason: "{name} is already cancelled, for another reason" }

@@ -14,7 +14,7 @@ pub fn write_book(register: Register, name: Str, book: Book, add: fn([u8]) fails
     if at.first_page == 1 { add("Volume {at.volume}\n") }
     pages = display.page_span(at.first_page, at.last_page)
     add("  No. {at.number}, {pages}: {wording(register, deed)}\n")
-    if register.cancellations.get(deed.id()) is some(reason) {
+    if book.cancellations.get(at.number) is some(reason) {
       add("    CANCELLED: {printf.replace_control_chars(reason)}\n")
     }
 

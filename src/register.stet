@@ -26,7 +26,6 @@ pub table Misfit        | message: Str {
 
 pub type Register {
   pub readonly books: Map<Text, Book> = Map(),
-  pub readonly cancellations: Map<DeedId, Text> = Map(),
   pub readonly commits: Map<Text, List<DeedId>> = Map(),  // by the transaction's name
   pub readonly refusals: Map<Text, Text> = Map(),  // the reason, by the statement's fingerprint
 }
@@ -38,7 +37,9 @@ pub type Register {
   claim every method { keeps_deeds((old self).books, @books) }
   // A cancellation is final.
   claim every method {
-    every id, reason in (old self).cancellations { @cancellations.get(id) == reason }
+    every id: DeedId {
+      if (old self).cancellation(id) is some(reason) { @cancellation(id) == reason }
+    }
   }
   // So is a commit.
   claim every method {
@@ -65,6 +66,7 @@ pub spec fn gains(before: Map<Text, Book>, deeds: [Deed], after: Map<Text, Book>
       after.get(name) is some(now)
         and now.volume_pages == was.volume_pages
         and now.deeds == was.deeds + deeds.filter(deed => deed.book == name)
+        and identical(now.cancellations, was.cancellations)
     } else {
       not after.has(name)
     }
@@ -76,6 +78,17 @@ spec fn adds_key<K: Key, V>(before: Map<K, V>, key: K, after: Map<K, V>) -> Bool
   not before.has(key) and after.has(key) and every other: K {
     other == key or identical(after.get(other), before.get(other))
   }
+}
+
+// Both have the book with this name, with the same size and deeds. Every other book is as it was.
+spec fn marks_only(before: Map<Text, Book>, name: Str, after: Map<Text, Book>) -> Bool {
+  before.get(name) is some(was)
+    and after.get(name) is some(now)
+    and now.volume_pages == was.volume_pages
+    and now.deeds == was.deeds
+    and every other: Text {
+      other == name or identical(after.get(other), before.get(other))
+    }
 }
 
 pub fn Register.new() -> Register { Register {} }
@@ -92,6 +105,11 @@ pub fn Register.deed(self, id: DeedId) -> read Deed? {
   (try @books.get(id.book)).deed(id.number)
 }
 
+// Returns why the deed was cancelled, if it was.
+pub fn Register.cancellation(self, id: DeedId) -> read Text? {
+  (try @books.get(id.book)).cancellations.get(id.number)
+}
+
 pub spec fn Register.has_deeds_of(self, earlier: Register) -> Bool {
   every id: DeedId { earlier.deed(id) is none or @deed(id) == earlier.deed(id) }
 }
@@ -106,7 +124,7 @@ pub spec fn Register.accepts(self, entry: Entry) -> Bool {
       and come_next(@books, commit.deeds)
       and @knows_citations(commit.deeds)
     :cancel(cancellation) =>
-      @deed(cancellation.deed) is not none and not @cancellations.has(cancellation.deed)
+      @deed(cancellation.deed) is not none and @cancellation(cancellation.deed) is none
     :refusal(refusal) => not @refusals.has(refusal.fingerprint)
   }
 }
@@ -164,9 +182,12 @@ pub fn Register.apply(edit self, entry: Entry) {
 
   // A cancellation marks only the deed that it names.
   claim if succeeds and entry is :cancel(cancellation) {
-    adds_key(old @cancellations, cancellation.deed, @cancellations)
-      and @cancellations[cancellation.deed] == cancellation.reason
-      and identical(self, Register { ..old self, cancellations: @cancellations })
+    marks_only(old @books, cancellation.deed.book, @books)
+      and @cancellation(cancellation.deed) == cancellation.reason
+      and every id: DeedId {
+        id == cancellation.deed or @cancellation(id) == (old self).cancellation(id)
+      }
+      and identical(self, Register { ..old self, books: @books })
   }
 
   // A refusal touches no book.
@@ -221,9 +242,11 @@ fn Register.add_deeds(edit self, commit: Commit) {
 }
 
 fn Register.cancel(edit self, cancellation: Cancellation) {
-  if @deed(cancellation.deed) is none { fail Misfit.unknown_deed }
-  if @cancellations.has(cancellation.deed) { fail Misfit.repeated_cancellation }
-  @cancellations[cancellation.deed] = cancellation.reason
+  number = cancellation.deed.number
+  edit book = @books.get(cancellation.deed.book) else fail Misfit.unknown_deed
+  if book.deed(number) is none { fail Misfit.unknown_deed }
+  if book.cancellations.has(number) { fail Misfit.repeated_cancellation }
+  book.cancel(number, cancellation.reason)
 }
 
 fn Register.add_refusal(edit self, refusal: Refusal) {

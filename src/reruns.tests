@@ -123,7 +123,7 @@ test "all runs of a script get the same answers" (lines: List<Line>, events: Lis
   register = opened.register
   deeds_told = told.sum(answer => answer.count(" (vol. "))
   expect register.books.values().sum(book => book.deeds.size) == deeds_told + rival_deeds
-  expect register.cancellations.size
+  expect register.books.values().sum(book => book.cancellations.size)
     == Set.of(told.filter(answer => answer.ends_with(" is cancelled"))).size
 
   // Even when all that the script lacked exists, another run writes nothing.
