@@ -1,4 +1,5 @@
 // One book of deeds. It only ever grows, and only by the deed that comes next.
+import ./calendar { Date }
 import ./position { Pages, Position, follows, is_within_volume, page_count }
 
 pub data DeedId { book: Text, number: Int }
@@ -6,7 +7,7 @@ pub data DeedId { book: Text, number: Int }
 // A deed's wording is a list of these. It never holds a placeholder.
 pub type Phrase = words(Text) | citation(DeedId)
 
-pub data Deed { book: Text, position: Position, wording: List<Phrase> }
+pub data Deed { book: Text, position: Position, wording: List<Phrase>, date: Date? = none }
 
 pub fn Deed.id(self) -> DeedId {
   claim result.book == @book and result.number == @position.number

@@ -1,13 +1,14 @@
 // Decides the statements that depend on the register. It saves nothing itself.
 part proofs/reruns
 
+import ./calendar { Date }
 import ./display
 import ./numbering { BadDraft }
 import ./register { Cancellation, Entry, NewBook, Refusal, Register }
 import ./session { NameTaken, Receipt, Session }
 import ./transaction { Placeholder }
 
-pub type Request = book(NewBook) | cancel(Cancellation) | commit(transaction: Text)
+pub type Request = book(NewBook) | cancel(Cancellation) | commit(transaction: Text, Date?)
 
 // The entry has to be saved before the clerk is given the answer.
 pub data Decision { entry: Entry?, answer: Text, is_refusal: Bool = false }
@@ -40,22 +41,24 @@ pub fn decide(
   }
 
   // The deeds that are saved are the ones on the clerk's receipt.
-  claim if succeeds and request is :commit(_) and not result.is_refusal {
+  claim if succeeds and request is :commit(_, _) and not result.is_refusal {
     last Session.commit returned receipt
       and result.answer == describe(receipt)
       and result.entry == if receipt.is_repeat { none } else { Entry.commit(receipt.commit) }
   }
 
   // A commit, even a repeat, is refused only if the session refuses it.
-  claim before Session.commit(asked, name, against) {
-    identical(asked, old session) and request == :commit(name) and identical(against, register)
+  claim before Session.commit(asked, name, date, against) {
+    identical(asked, old session)
+      and request == :commit(name, date)
+      and identical(against, register)
   }
 
-  claim if request is :commit(_) and not register.refusals.has(fingerprint) {
+  claim if request is :commit(_, _) and not register.refusals.has(fingerprint) {
     Session.commit called and (succeeds and not result.is_refusal) == (Session.commit returned _)
   }
 
-  claim if fails or result.is_refusal or request is not :commit(_) {
+  claim if fails or result.is_refusal or request is not :commit(_, _) {
     identical(session, old session)
   }
 
@@ -72,7 +75,7 @@ pub fn decide(
           == (register.deed(cancellation.deed) is none
             or (register.cancellation(cancellation.deed) is some(reason)
               and reason != cancellation.reason))
-      :commit(name) => if (old session).open.has(name) and not register.commits.has(name) {
+      :commit(name, _) => if (old session).open.has(name) and not register.commits.has(name) {
         succeeds and result.is_refusal != (old session).has_sound_drafts(name, register)
       }
     }
@@ -108,7 +111,9 @@ spec fn carries_out(entry: Entry?, request: Request, register: Register) -> Bool
   match request {
     :book(asked) => entry is some(:book(saved)) and saved == asked
     :cancel(asked) => entry is some(:cancel(saved)) and saved == asked
-    :commit(name) => entry is some(:commit(saved)) and saved.transaction == name
+    :commit(name, date) => entry is some(:commit(saved))
+      and saved.transaction == name
+      and every deed in saved.deeds { deed.date == date }
   }
 }
 
@@ -116,7 +121,7 @@ spec fn is_done(request: Request, register: Register) -> Bool {
   match request {
     :book(new_book) => register.books.has(new_book.name)
     :cancel(cancellation) => register.cancellation(cancellation.deed) is not none
-    :commit(name) => register.commits.has(name)
+    :commit(name, _) => register.commits.has(name)
   }
 }
 
@@ -124,7 +129,7 @@ fn grant(request: Request, register: Register, edit session: Session) -> Decisio
   match request {
     :book(new_book) => open_book(new_book, register)
     :cancel(cancellation) => cancel(cancellation, register)
-    :commit(name) => commit(name, register, edit session)
+    :commit(name, date) => commit(name, date, register, edit session)
   }
 }
 
@@ -153,8 +158,8 @@ fn cancel(cancellation: Cancellation, register: Register) -> Decision {
   Decision { entry: none, answer }
 }
 
-fn commit(name: Str, register: Register, edit session: Session) -> Decision {
-  receipt = session.commit(name, register) catch failure {
+fn commit(name: Str, date: Date?, register: Register, edit session: Session) -> Decision {
+  receipt = session.commit(name, date, register) catch failure {
     match failure {
       BadDraft(bad) => fail Refused { reason: explain(name, bad, session) }
       NameTaken(_) => fail Refused { reason: "{name} is already committed, with other deeds" }

@@ -13,7 +13,8 @@ pub fn write_book(register: Register, name: Str, book: Book, add: fn([u8]) fails
     at = deed.position
     if at.first_page == 1 { add("Volume {at.volume}\n") }
     pages = display.page_span(at.first_page, at.last_page)
-    add("  No. {at.number}, {pages}: {wording(register, deed)}\n")
+    dated = if deed.date is some(date) { "{date}, " } else { "" }
+    add("  No. {at.number}, {dated}{pages}: {wording(register, deed)}\n")
     if book.cancellations.get(at.number) is some(reason) {
       add("    CANCELLED: {printf.replace_control_chars(reason)}\n")
     }

@@ -648,3 +648,47 @@ test "a refusal stands whatever fails, and whoever else runs the script" with sc
     expect run_command("register office loans") == answers(one_mortgage)
   })
 }
+
+// A script that enters one deed of one page.
+fn deed_script(name: Str, book: Str, date: Str, wording: Str = "A deed") -> Text {
+  "{name}: begin\n{name}: draft {book} 1 {wording}\n{name}: commit {date}"
+}
+
+test "a commit gives its date to all of its deeds" with scenarios {
+  with_office(() => {
+    expect play([
+      deed_script("oak", "sales", ""),
+      "elm: begin",
+      "elm: draft sales 2 Elm Street",
+      `elm: draft sales 1 Cellar of {#1}`,
+      "elm: commit 2026-03-02",
+    ]).exit_code == 0
+    expect run_command("register office").stdout.lines()[2..] == [
+      "  No. 1, p. 1: A deed",
+      "  No. 2, 2026-03-02, pp. 2-3: Elm Street",
+      "  No. 3, 2026-03-02, p. 4: Cellar of sales/2 (vol. 1, pp. 2-3)",
+    ]
+  })
+}
+
+test "a commit is a repeat only with the same date, or the same lack of one" with scenarios {
+  first = each("", "2026-03-02")
+  second = each("", "2026-03-01", "2026-03-02", "2026-03-03")
+  with_office(() => {
+    expect play([deed_script("elm", "sales", first)]).exit_code == 0
+    expect play([deed_script("elm", "sales", second)]).stdout.lines()[2]
+      == if first == second {
+        "elm: already committed 1 deed"
+      } else {
+        "line 3 refused: elm is already committed, with other deeds"
+      }
+  })
+}
+
+test "a commit with no deeds is a repeat whatever its date" with scenarios {
+  with_office(() => {
+    expect play(["elm: begin", "elm: commit 2026-03-02"]).exit_code == 0
+    expect play(["elm: begin", "elm: commit {each("", "2027-01-04")}"])
+      == answers(["elm: begun", "elm: already committed 0 deeds"])
+  })
+}

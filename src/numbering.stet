@@ -3,6 +3,7 @@
 part proofs/numbering
 
 import ./book { Book, Deed, DeedId, Phrase }
+import ./calendar { Date }
 import ./position { Pages, Position, page_count }
 import ./register { Register, come_next, comes_next, has_deed, last_position }
 import ./transaction { Draft, DraftPhrase, Placeholder }
@@ -34,6 +35,12 @@ spec fn is_placed(register: Register, drafts: [Draft?], index: Int, deed: Deed?)
 
 spec fn count_in(drafts: [Draft?], book: Str) -> Int {
   drafts.count(slot => slot is some(draft) and draft.book == book)
+}
+
+spec fn are_dated(deeds: [Deed?], date: Date?) -> Bool {
+  every slot in deeds {
+    if slot is some(deed) { deed.date == date }
+  }
 }
 
 spec fn has_wordings(
@@ -150,6 +157,7 @@ pub fn number_drafts(
   outcomes: Outcomes,
   transaction: Str,
   drafts: [Draft?],
+  date: Date?,
 ) -> List<Deed?> {
   claim succeeds == are_sound(drafts, register, outcomes, transaction)
   claim if succeeds {
@@ -157,7 +165,9 @@ pub fn number_drafts(
       and every i in 0..drafts.size { is_placed(register, drafts, i, result[i]) }
   }
 
-  claim if succeeds { has_wordings(drafts, result, outcomes, transaction) }
+  claim if succeeds {
+    has_wordings(drafts, result, outcomes, transaction) and are_dated(result, date)
+  }
 
   // A deed that's cited by its number is already in the register.
   claim if succeeds { cite_entered_deeds(drafts, register) }
@@ -168,7 +178,7 @@ pub fn number_drafts(
     register.knows_citations(kept(result))
   }
 
-  placed = place(register, drafts)
+  placed = place(register, drafts, date)
   spec unworded = placed
   deeds = with_wordings(placed, register, outcomes, transaction, drafts)
   proof wording_moves_nothing(register.books, unworded, deeds)
@@ -176,17 +186,19 @@ pub fn number_drafts(
   deeds
 }
 
-// These are the register's deeds with the ids in `committed`, in that order, and each has the book,
-// length and wording of its draft.
+// These are the register's deeds with the ids in `committed`, in that order, and each has the date,
+// and the book, length and wording of its draft.
 pub spec fn are_committed(
   deeds: [Deed?],
   register: Register,
   outcomes: Outcomes,
   transaction: Str,
   drafts: [Draft?],
+  date: Date?,
   committed: [DeedId],
 ) -> Bool {
   have_sizes(drafts, deeds)
+    and are_dated(deeds, date)
     and has_wordings(drafts, deeds, outcomes, transaction)
     and kept(deeds).size == committed.size
     and every k in 0..committed.size { register.deed(committed[k]) == kept(deeds)[k] }
@@ -206,22 +218,23 @@ pub spec fn have_sizes(drafts: [Draft?], deeds: [Deed?]) -> Bool {
 }
 
 // For a transaction that an earlier run committed as `committed`, returns the deed for each draft,
-// or none if those deeds aren't what these drafts say.
+// or none if those deeds aren't what these drafts say, or have another date.
 pub fn match_drafts(
   register: Register,
   outcomes: Outcomes,
   transaction: Str,
   drafts: [Draft?],
+  date: Date?,
   committed: [DeedId],
 ) -> List<Deed?>? {
   claim if succeeds and result is some(deeds) {
-    are_committed(deeds, register, outcomes, transaction, drafts, committed)
+    are_committed(deeds, register, outcomes, transaction, drafts, date, committed)
   }
 
   // If the committed deeds are what the drafts say, it finds them.
   claim if are_sound(drafts, register, outcomes, transaction) {
     succeeds and every deeds: List<Deed?> {
-      if are_committed(deeds, register, outcomes, transaction, drafts, committed) {
+      if are_committed(deeds, register, outcomes, transaction, drafts, date, committed) {
         result == deeds
       }
     }
@@ -229,9 +242,9 @@ pub fn match_drafts(
 
   var deeds = List<Deed?>(), matched = 0
   for index, slot in drafts {
-    invariant have_sizes(drafts[..index], deeds)
+    invariant have_sizes(drafts[..index], deeds) and are_dated(deeds, date)
     invariant every right: List<Deed?> {
-      if are_committed(right, register, outcomes, transaction, drafts, committed) {
+      if are_committed(right, register, outcomes, transaction, drafts, date, committed) {
         deeds == right[..index]
       }
     }
@@ -240,7 +253,7 @@ pub fn match_drafts(
     invariant every k in 0..matched { register.deed(committed[k]) == kept(deeds)[k] }
 
     prove every right: List<Deed?> {
-      if are_committed(right, register, outcomes, transaction, drafts, committed)
+      if are_committed(right, register, outcomes, transaction, drafts, date, committed)
           and slot is not none {
         matched < committed.size and register.deed(committed[matched]) == right[index]
       }
@@ -255,7 +268,7 @@ pub fn match_drafts(
 
     deed = register.deed(try committed.get(matched)) else panic("a committed deed exists")
     pages = deed.position.last_page - deed.position.first_page + 1
-    if deed.book != draft.book or pages != draft.pages { return none }
+    if deed.book != draft.book or pages != draft.pages or deed.date != date { return none }
     deeds.push(deed)
     matched += 1
   }
@@ -275,19 +288,21 @@ pub fn ids_of(deeds: [Deed?]) -> List<DeedId?> {
   deeds.map(slot => slot.map(deed => deed.id()))
 }
 
-// Gives each draft its position, but no wording yet, since it may cite a later draft.
-fn place(register: Register, drafts: [Draft?]) -> List<Deed?> {
+// Gives each draft its position and date, but no wording yet, since it may cite a later draft.
+fn place(register: Register, drafts: [Draft?], date: Date?) -> List<Deed?> {
   claim succeeds == fit_their_books(drafts, register)
   claim if succeeds {
     result.size == drafts.size
       and every i in 0..drafts.size { is_placed(register, drafts, i, result[i]) }
   }
 
-  claim if succeeds { come_next(register.books, kept(result)) }
+  claim if succeeds {
+    come_next(register.books, kept(result)) and are_dated(result, date)
+  }
 
   var deeds = List<Deed?>(), last_positions = Map<Text, Position>()
   for index, slot in drafts {
-    invariant deeds.size == index
+    invariant deeds.size == index and are_dated(deeds, date)
     invariant every i in 0..index { is_placed(register, drafts, i, deeds[i]) }
     invariant every name, book in register.books {
       (last_positions.get(name) else book.last_position()).number
@@ -311,7 +326,7 @@ fn place(register: Register, drafts: [Draft?]) -> List<Deed?> {
       else fail BadDraft { draft: index + 1, fault: :too_long(draft.pages, book.volume_pages) }
 
     last_positions[draft.book] = position
-    deeds.push(Deed { book: draft.book, position, wording: [] })
+    deeds.push(Deed { book: draft.book, position, wording: [], date })
   }
 
   deeds
@@ -333,7 +348,9 @@ fn with_wordings(
       and cite_live_placeholders(drafts, outcomes, transaction))
   claim if succeeds {
     every i in 0..drafts.size {
-      result[i]?.book == (old deeds)[i]?.book and result[i]?.position == (old deeds)[i]?.position
+      result[i]?.book == (old deeds)[i]?.book
+        and result[i]?.position == (old deeds)[i]?.position
+        and result[i]?.date == (old deeds)[i]?.date
     }
   }
 

@@ -30,7 +30,7 @@ fn draft(book: Str, pages: Pages, wording: [DraftPhrase]) -> Draft? {
 fn number_elm(drafts: [Draft?]) -> List<Deed?> {
   var outcomes = Map<Text, List<DeedId?>>()
   outcomes["oak"] = [none, id("sales", 1)]
-  number_drafts(sample_register(), outcomes, "elm", drafts)
+  number_drafts(sample_register(), outcomes, "elm", drafts, none)
 }
 
 test "each book goes on from its last deed, and a rolled-back draft takes no number" {

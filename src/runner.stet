@@ -52,7 +52,7 @@ fn Runner.take_step(edit self, name: Str, step: Step) -> Text {
       @session.roll_back(name)
       "{name}: rolled back"
     }
-    :commit => @settle(:commit(name))
+    :commit(date) => @settle(:commit(name, date))
   }
 }
 

@@ -2,6 +2,7 @@
 import codec
 import sha256 { Sha256 }
 import ./book { DeedId }
+import ./calendar { Date }
 import ./position { Pages }
 import ./register { Cancellation, NewBook }
 import ./transaction { Draft, DraftPhrase, Placeholder }
@@ -15,7 +16,7 @@ pub type Step =
   | savepoint(Text)
   | roll_back_to(Text)
   | roll_back
-  | commit
+  | commit(Date?)
 
 pub data BadSyntax { expected: Text }
 
@@ -100,7 +101,8 @@ fn Words.step(edit self, transaction: Str) -> Step {
     "savepoint" => :savepoint(@name("a savepoint"))
     "rollback" if @rest.is_empty() => :roll_back
     "rollback" => :roll_back_to(@name("a savepoint"))
-    "commit" => :commit
+    "commit" if @rest.is_empty() => :commit(none)
+    "commit" => :commit(@date())
     else => fail BadSyntax { expected: "begin, draft, revise, savepoint, rollback or commit" }
   }
 }
@@ -113,6 +115,11 @@ fn Words.name(edit self, what: Str) -> Text {
 
 fn Words.pages(edit self) -> Pages {
   parse_count(@next()) else fail BadSyntax { expected: "a number of pages, from 1 up" }
+}
+
+fn Words.date(edit self) -> Date {
+  calendar.parse_date(@next())
+    else fail BadSyntax { expected: "a real date from the year 1000 on, written YYYY-MM-DD" }
 }
 
 fn Words.own_placeholder(edit self, transaction: Str) -> Int {

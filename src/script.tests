@@ -19,7 +19,9 @@ test "each statement is read" {
   expect step_in("elm: savepoint a") == :savepoint("a")
   expect step_in("elm: rollback a") == :roll_back_to("a")
   expect step_in("elm: rollback") == :roll_back
-  expect step_in("elm: commit") == :commit
+  expect step_in("elm: commit") == :commit(none)
+  expect step_in("elm: commit  2026-03-02") is some(:commit(some(date)))
+    and "{date}" == "2026-03-02"
 }
 
 test "wording has citations and doubled braces" {
@@ -44,7 +46,8 @@ test "a mistake says what was expected" {
     ("begin", "book, cancel, or a transaction's name and a colon"),
     (": begin", "book, cancel, or a transaction's name and a colon"),
     ("elm:", "begin, draft, revise, savepoint, rollback or commit"),
-    ("elm: commit now", "the end of the line"),
+    ("elm: commit now", "a real date from the year 1000 on, written YYYY-MM-DD"),
+    ("elm: commit 2026-03-02 now", "the end of the line"),
     ("elm: savepoint", "the name of a savepoint"),
     ("cancel elm#1 Void", "a deed, such as sales/1"),
     ("cancel sales/1 ", "a reason"),

@@ -2,6 +2,7 @@
 part proofs/repeats
 
 import ./book { Deed, DeedId }
+import ./calendar { Date }
 import ./numbering { Outcomes }
 import ./position { page_count }
 import ./register { Commit, Entry, Register, keeps_deeds }
@@ -142,7 +143,7 @@ pub data NameTaken {}
 
 // Ends the transaction, and returns the commit for the caller to add to the register. A clerk who
 // was cut off can't know whether a commit was saved, so repeating one gives the same numbers.
-pub fn Session.commit(edit self, name: Str, register: Register) -> Receipt {
+pub fn Session.commit(edit self, name: Str, date: Date?, register: Register) -> Receipt {
   claim changes_only(old self, name, self)
   claim if (old self).cites_rolled_back(name) { fails }
 
@@ -160,6 +161,11 @@ pub fn Session.commit(edit self, name: Str, register: Register) -> Receipt {
       and result.commit.deeds.size == transaction.drafts.count(slot => slot is not none)
   }
 
+  // Each deed has the commit's date, or like it has none. That goes for a repeat too.
+  claim if succeeds {
+    every deed in result.commit.deeds { deed.date == date }
+  }
+
   // The deeds to save, and those that other transactions will cite, are the ones that were
   // numbered.
   claim if succeeds and not register.commits.has(name) {
@@ -169,6 +175,7 @@ pub fn Session.commit(edit self, name: Str, register: Register) -> Receipt {
         (old self).ended,
         name,
         transaction.drafts,
+        date,
       ) returns slots
       and result.commit.deeds == slots.filter_map(slot => slot)
       and @ended.get(name) == numbering.ids_of(slots)
@@ -198,7 +205,7 @@ pub fn Session.commit(edit self, name: Str, register: Register) -> Receipt {
       and every k in 0..committed.size { register.deed(committed[k]) == result.commit.deeds[k] }
   }
 
-  // A repeat goes through if those deeds are what the drafts say.
+  // A repeat goes through if those deeds are what the drafts say, and have its date.
   claim if (old self).open.get(name) is some(transaction)
       and register.commits.get(name) is some(committed)
       and numbering.are_sound(transaction.drafts, register, (old self).ended, name) {
@@ -209,6 +216,7 @@ pub fn Session.commit(edit self, name: Str, register: Register) -> Receipt {
         (old self).ended,
         name,
         transaction.drafts,
+        date,
         committed,
       ) {
         succeeds
@@ -230,10 +238,10 @@ pub fn Session.commit(edit self, name: Str, register: Register) -> Receipt {
   transaction = @open.get(name) else fail Misstep.not_open(name)
   earlier = register.commits.get(name)
   slots = if earlier is some(committed) {
-    numbering.match_drafts(register, @ended, name, transaction.drafts, committed)
+    numbering.match_drafts(register, @ended, name, transaction.drafts, date, committed)
       else fail NameTaken {}
   } else {
-    numbering.number_drafts(register, @ended, name, transaction.drafts)
+    numbering.number_drafts(register, @ended, name, transaction.drafts, date)
   }
 
   _ = @open.swap_remove(name)

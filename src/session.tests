@@ -19,7 +19,7 @@ fn sale(cites: [Placeholder]) -> Draft {
 }
 
 fn commit_numbers(edit session: Session, name: Str, edit register: Register) -> List<Int> {
-  commit = session.commit(name, register).commit
+  commit = session.commit(name, none, register).commit
   register.apply(:commit(commit))
   commit.deeds.map(deed => deed.position.number)
 }
@@ -39,7 +39,7 @@ test "a transaction can't commit until it stops citing a rolled-back placeholder
   dropped = session.draft("elm", sale([]))
   session.roll_back_to("elm", "a")
   citing = session.draft("elm", sale([dropped]))
-  expect session.commit("elm", register) fails BadDraft { draft: 2, .. }
+  expect session.commit("elm", none, register) fails BadDraft { draft: 2, .. }
 
   session.revise(citing, sale([]))
   expect commit_numbers(edit session, "elm", edit register) == [1]
@@ -49,14 +49,14 @@ test "a citation of another transaction's placeholder depends on how that one en
   var register = with_sales(), session = with_open(["elm", "oak"])
   cited = session.draft("oak", sale([]))
   _ = session.draft("elm", sale([cited]))
-  expect session.commit("elm", register) fails BadDraft { .. }
+  expect session.commit("elm", none, register) fails BadDraft { .. }
 
   if each(true, false) {
     session.roll_back("oak")
-    expect session.commit("elm", register) fails BadDraft { .. }
+    expect session.commit("elm", none, register) fails BadDraft { .. }
   } else {
     expect commit_numbers(edit session, "oak", edit register) == [1]
-    expect session.commit("elm", register).commit.deeds[0].wording
+    expect session.commit("elm", none, register).commit.deeds[0].wording
       == [:citation(DeedId { book: "sales", number: 1 })]
   }
 }

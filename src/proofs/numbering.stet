@@ -3,7 +3,9 @@ part of numbering
 
 spec fn have_same_places(before: [Deed?], after: [Deed?]) -> Bool {
   before.size == after.size and every i in 0..before.size {
-    after[i]?.book == before[i]?.book and after[i]?.position == before[i]?.position
+    after[i]?.book == before[i]?.book
+      and after[i]?.position == before[i]?.position
+      and after[i]?.date == before[i]?.date
   }
 }
 

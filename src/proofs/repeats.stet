@@ -5,6 +5,7 @@ part of session
 pub fn repeat_gets_same_deeds(
   session: Session,
   name: Str,
+  date: Date?,
   register: Register,
   meanwhile: [Entry],
 ) -> Bool {
@@ -12,7 +13,7 @@ pub fn repeat_gets_same_deeds(
   claim if succeeds { result }
 
   var first_run = copy session, second_run = copy session, later = copy register
-  first = first_run.commit(name, register)
+  first = first_run.commit(name, date, register)
   later.apply(:commit(first.commit))
   entered = copy later
   for entry in meanwhile {
@@ -23,11 +24,22 @@ pub fn repeat_gets_same_deeds(
   }
 
   drafts = (session.open.get(name) else return false).drafts
-  slots = numbering.number_drafts(register, session.ended, name, drafts) catch _ { return false }
-  prove numbering.are_sound(drafts, later, session.ended, name)
-  prove numbering.are_committed(slots, later, session.ended, name, drafts, later.commits[name])
+  slots = numbering.number_drafts(register, session.ended, name, drafts, date) catch _ {
+    return false
+  }
 
-  second = second_run.commit(name, later) catch _ { return false }
+  prove numbering.are_sound(drafts, later, session.ended, name)
+  prove numbering.are_committed(
+    slots,
+    later,
+    session.ended,
+    name,
+    drafts,
+    date,
+    later.commits[name],
+  )
+
+  second = second_run.commit(name, date, later) catch _ { return false }
   second.is_repeat
     and second.commit == first.commit
     and second_run.ended.get(name) == first_run.ended.get(name)
