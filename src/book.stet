@@ -15,10 +15,16 @@ pub fn Deed.id(self) -> DeedId {
   DeedId { book: @book, number: @position.number }
 }
 
+// Why a new deed can't have its date, or can't do without one.
+pub type DateFault = needs_date | later_deed(number: Int, Date)
+
 pub type Book {
   pub readonly volume_pages: Pages,
   pub readonly deeds: List<Deed> = [],
   pub readonly cancellations: Map<Int, Text> = Map(),  // the reason, by the deed's number
+  // The numbers of the dated deeds. Cancelled ones are dropped once they come last, so that no
+  // commit has to search back through them.
+  dated: List<Int> = [],
 }
   // The numbers have no gaps or repeats.
   claim every i in 0..@deeds.size { @deeds[i].position.number == i + 1 }
@@ -34,6 +40,53 @@ pub type Book {
   }
   // No deed is cancelled before it's entered.
   claim every number, _ in @cancellations { 1 <= number <= @deeds.size }
+  // The dates of the uncancelled deeds never go backwards as the numbers rise.
+  claim every low in 1..=@deeds.size {
+    every high in low..=@deeds.size {
+      if @date_of(low) is some(earlier) and @date_of(high) is some(later) { earlier <= later }
+    }
+  }
+  // Once a book has a dated deed, its last deed has a date.
+  claim every deed in @deeds {
+    deed.date is none or @deeds[@deeds.size - 1].date is not none
+  }
+  // `dated` is in order, has every uncancelled deed that has a date, and ends with one.
+  claim every i in 0..@dated.size {
+    every j in i + 1..@dated.size { @dated[i] < @dated[j] }
+  }
+  claim every number in @dated {
+    1 <= number <= @deeds.size and @deeds[number - 1].date is not none
+  }
+  claim every number in 1..=@deeds.size { @date_of(number) is none or @dated.has(number) }
+  claim if @dated.last() is some(number) { not @cancellations.has(number) }
+
+// The date of the deed with this number, unless it's cancelled.
+spec fn Book.date_of(self, number: Int) -> Date? {
+  if 1 <= number <= @deeds.size and not @cancellations.has(number) {
+    @deeds[number - 1].date
+  } else {
+    none
+  }
+}
+
+// A new deed may have this date, or this lack of one.
+pub spec fn Book.takes_date(self, date: Date?) -> Bool {
+  day = date else return every deed in @deeds { deed.date is none }
+  every number in 1..=@deeds.size {
+    if @date_of(number) is some(other) { other <= day }
+  }
+}
+
+// What the fault says is true of this book.
+spec fn Book.has_fault(self, date: Date?, fault: DateFault) -> Bool {
+  match fault {
+    :needs_date => date is none
+    :later_deed(number, later) => date is some(day)
+      and later > day
+      and @date_of(number) == later
+      and every higher in number + 1..=@deeds.size { @date_of(higher) is none }
+  }
+}
 
 spec fn position_before(deeds: [Deed], index: Int) -> Position {
   if 1 <= index <= deeds.size { deeds[index - 1].position } else { position.start }
@@ -56,11 +109,34 @@ pub fn Book.deed(self, number: Int) -> read Deed? {
   if 1 <= number <= @deeds.size { @deeds[number - 1] } else { none }
 }
 
-// Adds the deed if it's in the position that comes next, and returns whether it was.
+// Returns none if the deed is missing, undated or cancelled.
+pub fn Book.standing_date(self, number: Int) -> Date? {
+  claim result == @date_of(number)
+
+  if @cancellations.has(number) { none } else { (try @deed(number)).date }
+}
+
+// Returns the number and date of the last uncancelled deed that has a date.
+fn Book.latest(self) -> (Int, Date)? {
+  number = try @dated.last()
+  (number, @deeds[number - 1].date else panic("a dated deed has a date"))
+}
+
+pub fn Book.date_fault(self, date: Date?) -> DateFault? {
+  claim (result is none) == @takes_date(date)
+  claim if result is some(fault) { @has_fault(date, fault) }
+
+  day = date else return if @deeds.last()?.date is none { none } else { :needs_date }
+  (number, latest) = try @latest()
+  if latest > day { :later_deed(number, latest) } else { none }
+}
+
+// Adds the deed if its position and its date can come next, and returns whether they can.
 pub fn Book.add(edit self, take deed: Deed) -> Bool {
   claim result
     == (is_within_volume(old deed.position, @volume_pages)
-      and follows((old self).last_position(), old deed.position, @volume_pages))
+      and follows((old self).last_position(), old deed.position, @volume_pages)
+      and (old self).takes_date(old deed.date))
   claim @deeds == if result { old @deeds + [old deed] } else { old @deeds }
   claim @volume_pages == old @volume_pages and identical(@cancellations, old @cancellations)
 
@@ -69,6 +145,9 @@ pub fn Book.add(edit self, take deed: Deed) -> Bool {
 
   pages = last_page - first_page + 1
   if @last_position().next(pages, @volume_pages) != deed.position { return false }
+  if @date_fault(deed.date) is not none { return false }
+
+  if deed.date is not none { @dated.push(deed.position.number) }
   @deeds.push(deed)
   true
 }
@@ -83,4 +162,5 @@ pub fn Book.cancel(edit self, number: Int, reason: Str) {
   claim @volume_pages == old @volume_pages and @deeds == old @deeds
 
   @cancellations[number] = reason
+  while @dated.last() is some(last) and @cancellations.has(last) { _ = @dated.pop() }
 }

@@ -1,7 +1,9 @@
 // Decides the statements that depend on the register. It saves nothing itself.
 part proofs/reruns
 
+import ./book { DeedId }
 import ./calendar { Date }
+import ./dating { BadDate }
 import ./display
 import ./numbering { BadDraft }
 import ./register { Cancellation, Entry, NewBook, Refusal, Register }
@@ -63,7 +65,7 @@ pub fn decide(
   }
 
   // A book is refused only for another size, a cancellation for a missing deed or another reason,
-  // and a new commit for an unsound draft.
+  // and a new commit for an unsound draft or a date that doesn't suit it.
   claim if not register.refusals.has(fingerprint) {
     match request {
       :book(new_book) => succeeds
@@ -75,8 +77,11 @@ pub fn decide(
           == (register.deed(cancellation.deed) is none
             or (register.cancellation(cancellation.deed) is some(reason)
               and reason != cancellation.reason))
-      :commit(name, _) => if (old session).open.has(name) and not register.commits.has(name) {
-        succeeds and result.is_refusal != (old session).has_sound_drafts(name, register)
+      :commit(name, date) => if (old session).open.has(name) and not register.commits.has(name) {
+        succeeds
+          and result.is_refusal
+            != ((old session).has_sound_drafts(name, register)
+              and (old session).can_be_dated(name, date, register))
       }
     }
   }
@@ -162,6 +167,7 @@ fn commit(name: Str, date: Date?, register: Register, edit session: Session) -> 
   receipt = session.commit(name, date, register) catch failure {
     match failure {
       BadDraft(bad) => fail Refused { reason: explain(name, bad, session) }
+      BadDate(bad) => fail Refused { reason: explain_date(bad) }
       NameTaken(_) => fail Refused { reason: "{name} is already committed, with other deeds" }
       else => fail failure
     }
@@ -192,6 +198,14 @@ fn explain(name: Str, bad: BadDraft, session: Session) -> Text {
   }
 
   "{display.placeholder(Placeholder { transaction: name, number: bad.draft })} {fault}"
+}
+
+fn explain_date(bad: BadDate) -> Text {
+  book = bad.book
+  match bad.fault {
+    :needs_date => "{book} needs a date"
+    :later_deed(number, date) => "{display.deed_id(DeedId { book, number })} is dated {date}"
+  }
 }
 
 fn why_unnumbered(cited: Placeholder, session: Session) -> Text {

@@ -692,3 +692,65 @@ test "a commit with no deeds is a repeat whatever its date" with scenarios {
       == answers(["elm: begun", "elm: already committed 0 deeds"])
   })
 }
+
+// Runs the script, and returns the reason for each refusal.
+fn refusals(lines: [Str]) -> List<Text> {
+  run = play(lines)
+  reasons =
+    run.stdout.lines().filter_map(line => line.cut_text(" refused: ").1.map(why => copy why))
+  expect run.exit_code == if reasons.is_empty() { 0 } else { 1 }
+  reasons
+}
+
+test "a date can't be before that of the book's last uncancelled deed" with scenarios {
+  with_office(() => {
+    for day in 2..=5 {
+      expect refusals([deed_script("t{day}", "sales", "2026-03-0{day}")]) == []
+    }
+
+    expect refusals([
+      deed_script("elm", "sales", "2026-03-02"),
+      "cancel sales/3 Wrong date",
+      "elm: commit 2026-03-02",
+      "cancel sales/4 Wrong date",
+      "elm: commit 2026-03-02",
+      "cancel sales/2 Wrong date",
+      "elm: commit 2026-03-02",
+    ])
+      == [
+        "sales/4 is dated 2026-03-05",
+        "sales/4 is dated 2026-03-05",
+        "sales/2 is dated 2026-03-03",
+      ]
+  })
+}
+
+test "a book that has had a date needs one, and the commit is refused whole" with scenarios {
+  with_office(() => {
+    expect refusals([
+      "book loans 10",
+      deed_script("oak", "sales", "2026-03-02"),
+      "cancel sales/1 Void",
+      "elm: begin",
+      "elm: draft loans 1 A loan",
+      "elm: draft sales 1 A sale",
+      "elm: commit",
+    ]) == ["sales needs a date"]
+    expect play([deed_script("ash", "loans", "")]).stdout.contains("ash#1 is loans/1 ")
+  })
+}
+
+test "a deed can cite a later one only if that's cancelled" with scenarios {
+  citation = each(`{sales/1}`, `{oak#1}`)
+  with_office(() => {
+    expect refusals([
+      "book loans 10",
+      deed_script("oak", "sales", "2026-03-05"),
+      deed_script("same-day", "sales", "2026-03-05", citation),
+      deed_script("undated", "loans", "", citation),
+      deed_script("elm", "loans", "2026-03-04", citation),
+      "cancel sales/1 Wrong date",
+      "elm: commit 2026-03-04",
+    ]) == ["sales/1 is dated 2026-03-05"]
+  })
+}

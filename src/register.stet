@@ -1,6 +1,7 @@
 // All that the office has committed. It changes only by entries, which are what the journal saves.
 import json { Json }
 import ./book { Book, Deed, DeedId }
+import ./calendar { Date }
 import ./position { Pages, Position, follows, is_within_volume }
 
 pub type Entry = book(NewBook) | commit(Commit) | cancel(Cancellation) | refusal(Refusal)
@@ -17,6 +18,7 @@ pub data Refusal { fingerprint: Text, reason: Text }
 pub table Misfit        | message: Str {
   repeated_book         | "opens a book again"
   repeated_commit       | "commits a transaction again"
+  mixed_dates           | "has deeds of different dates"
   unknown_book          | "has a deed for a book that isn't open"
   out_of_place          | "has a deed that doesn't come next in its book"
   unknown_deed          | "names a deed that doesn't exist"
@@ -33,7 +35,7 @@ pub type Register {
   claim every name, book in @books {
     every deed in book.deeds { deed.book == name }
   }
-  // No book is lost or resized, and no deed is removed, moved or reworded.
+  // No book is lost or resized, and no deed is removed, moved, redated or reworded.
   claim every method { keeps_deeds((old self).books, @books) }
   // A cancellation is final.
   claim every method {
@@ -110,6 +112,15 @@ pub fn Register.cancellation(self, id: DeedId) -> read Text? {
   (try @books.get(id.book)).cancellations.get(id.number)
 }
 
+// Returns none if the deed is missing, undated or cancelled.
+pub fn Register.standing_date(self, id: DeedId) -> Date? {
+  (try @books.get(id.book)).standing_date(id.number)
+}
+
+pub spec fn Register.takes_date(self, name: Str, date: Date?) -> Bool {
+  @books.get(name) is some(book) and book.takes_date(date)
+}
+
 pub spec fn Register.has_deeds_of(self, earlier: Register) -> Bool {
   every id: DeedId { earlier.deed(id) is none or @deed(id) == earlier.deed(id) }
 }
@@ -123,6 +134,7 @@ pub spec fn Register.accepts(self, entry: Entry) -> Bool {
     :commit(commit) => not @commits.has(commit.transaction)
       and come_next(@books, commit.deeds)
       and @knows_citations(commit.deeds)
+      and @takes_dates(commit.deeds)
     :cancel(cancellation) =>
       @deed(cancellation.deed) is not none and @cancellation(cancellation.deed) is none
     :refusal(refusal) => not @refusals.has(refusal.fingerprint)
@@ -144,6 +156,13 @@ pub spec fn comes_next(books: Map<Text, Book>, earlier: [Deed], deed: Deed) -> B
 pub spec fn last_position(book: Book, name: Str, deeds: [Deed]) -> Position {
   last = deeds.last() else return book.last_position()
   if last.book == name { last.position } else { last_position(book, name, deeds[..deeds.size - 1]) }
+}
+
+// The deeds all have one date, or none, and their books take it.
+pub spec fn Register.takes_dates(self, deeds: [Deed]) -> Bool {
+  every deed in deeds {
+    deed.date == deeds[0].date and @takes_date(deed.book, deed.date)
+  }
 }
 
 // The deeds cite only each other, and those in the register.
@@ -229,6 +248,7 @@ fn Register.add_deeds(edit self, commit: Commit) {
         == ((old self).deed(id) is not none or has_deed(commit.deeds[..index], id))
     }
 
+    if deed.date != commit.deeds[0].date { fail Misfit.mixed_dates }
     edit book = @books.get(deed.book) else fail Misfit.unknown_book
     if not book.add(deed) { fail Misfit.out_of_place }
   }

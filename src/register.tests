@@ -59,3 +59,19 @@ test "a statement is refused only once" {
   register.apply(refusal)
   expect register.apply(refusal) fails Misfit.repeated_refusal
 }
+
+fn sale_dated(number: Int, date: Str) -> Deed {
+  Deed { ..deed_citing("sales", number, 1), date: calendar.parse_date(date) }
+}
+
+test "an entry can't have a date that goes backwards, drop the date, or have two" {
+  (entry, misfit) = each(
+    (commit_of([sale_dated(2, "2026-03-01")]), Misfit.out_of_place),
+    (commit_of([sale_dated(2, "")]), Misfit.out_of_place),
+    (commit_of([sale_dated(2, "2026-03-02"), sale_dated(3, "2026-03-03")]), Misfit.mixed_dates),
+  )
+
+  var register = with_sales()
+  register.apply(:commit(Commit { transaction: "oak", deeds: [sale_dated(1, "2026-03-02")] }))
+  expect register.apply(entry) fails failure and failure == misfit
+}

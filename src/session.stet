@@ -3,6 +3,7 @@ part proofs/repeats
 
 import ./book { Deed, DeedId }
 import ./calendar { Date }
+import ./dating
 import ./numbering { Outcomes }
 import ./position { page_count }
 import ./register { Commit, Entry, Register, keeps_deeds }
@@ -147,9 +148,15 @@ pub fn Session.commit(edit self, name: Str, date: Date?, register: Register) -> 
   claim changes_only(old self, name, self)
   claim if (old self).cites_rolled_back(name) { fails }
 
-  // Under a new name, it goes through exactly when its drafts are sound.
+  // Under a new name, it goes through exactly when its drafts are sound and its date suits them.
   claim if (old self).open.has(name) and not register.commits.has(name) {
-    if (old self).has_sound_drafts(name, register) { succeeds } else { fails numbering.BadDraft(_) }
+    if not (old self).has_sound_drafts(name, register) {
+      fails numbering.BadDraft(_)
+    } else if not (old self).can_be_dated(name, date, register) {
+      fails dating.BadDate(_)
+    } else {
+      succeeds
+    }
   }
 
   // A transaction that's refused stays open, so that it can be mended.
@@ -241,7 +248,9 @@ pub fn Session.commit(edit self, name: Str, date: Date?, register: Register) -> 
     numbering.match_drafts(register, @ended, name, transaction.drafts, date, committed)
       else fail NameTaken {}
   } else {
-    numbering.number_drafts(register, @ended, name, transaction.drafts, date)
+    numbered = numbering.number_drafts(register, @ended, name, transaction.drafts, date)
+    dating.check(register, numbered)
+    numbered
   }
 
   _ = @open.swap_remove(name)
@@ -298,6 +307,10 @@ spec fn Session.pairs(
 pub spec fn Session.has_sound_drafts(self, name: Str, register: Register) -> Bool {
   @open.get(name) is some(transaction)
     and numbering.are_sound(transaction.drafts, register, @ended, name)
+}
+
+pub spec fn Session.can_be_dated(self, name: Str, date: Date?, register: Register) -> Bool {
+  @open.get(name) is some(transaction) and dating.suits(date, transaction.drafts, register, @ended)
 }
 
 spec fn Session.cites_rolled_back(self, name: Str) -> Bool {
