@@ -1,5 +1,5 @@
 // One book of deeds. It only ever grows, and only by the deed that comes next.
-import ./calendar { Date }
+import ./calendar { Date, Year }
 import ./position { Pages, Position, follows, is_within_volume, page_count }
 
 pub data DeedId { book: Text, number: Int }
@@ -15,13 +15,17 @@ pub fn Deed.id(self) -> DeedId {
   DeedId { book: @book, number: @position.number }
 }
 
+// `first` and `last` are the numbers of the deeds that it covers.
+pub data Closing { year: Year, first: Int, last: Int }
+
 // Why a new deed can't have its date, or can't do without one.
-pub type DateFault = needs_date | later_deed(number: Int, Date)
+pub type DateFault = needs_date | closed(Year) | later_deed(number: Int, Date) | unclosed(Year)
 
 pub type Book {
   pub readonly volume_pages: Pages,
   pub readonly deeds: List<Deed> = [],
   pub readonly cancellations: Map<Int, Text> = Map(),  // the reason, by the deed's number
+  pub readonly closings: List<Closing> = [],
   // The numbers of the dated deeds. Cancelled ones are dropped once they come last, so that no
   // commit has to search back through them.
   dated: List<Int> = [],
@@ -30,9 +34,14 @@ pub type Book {
   claim every i in 0..@deeds.size { @deeds[i].position.number == i + 1 }
   // No deed straddles two volumes.
   claim every deed in @deeds { is_within_volume(deed.position, @volume_pages) }
-  // A new volume opens only for a deed that won't fit.
+  // A new volume opens only for a deed that won't fit, and for the first after a closing.
   claim every i in 0..@deeds.size {
-    follows(position_before(@deeds, i), @deeds[i].position, @volume_pages)
+    if @is_closed_after(i) {
+      @deeds[i].position.volume == position_before(@deeds, i).volume + 1
+        and @deeds[i].position.first_page == 1
+    } else {
+      follows(position_before(@deeds, i), @deeds[i].position, @volume_pages)
+    }
   }
   // No page is given to two deeds.
   claim every i in 0..@deeds.size {
@@ -46,10 +55,47 @@ pub type Book {
       if @date_of(low) is some(earlier) and @date_of(high) is some(later) { earlier <= later }
     }
   }
-  // Once a book has a dated deed, its last deed has a date.
+  // Each closing covers the deeds since the one before, and is for a later year.
+  claim every closing in @closings { 1 <= closing.first <= closing.last <= @deeds.size }
+  claim every k in 0..@closings.size {
+    @closings[k].first == if k == 0 { 1 } else { @closings[k - 1].last + 1 }
+  }
+  claim every j in 0..@closings.size {
+    every k in j + 1..@closings.size {
+      @closings[j].year < @closings[k].year and @closings[j].last < @closings[k].first
+    }
+  }
+  // No deed is added to a closed year or its volumes.
+  claim every closing in @closings {
+    every i in closing.last..@deeds.size {
+      @deeds[i].date is some(date)
+        and date.year > closing.year
+        and @deeds[i].position.volume > @deeds[closing.last - 1].position.volume
+    }
+  }
+  // Of the uncancelled deeds with dates, a closing covers just those of its year, and any before
+  // it are of closed years too.
+  claim every closing in @closings {
+    every number in 1..=@deeds.size {
+      if @date_of(number) is some(date) {
+        (date.year == closing.year) == (closing.first <= number <= closing.last)
+          and (number > closing.last or @is_closed(date.year))
+      }
+    }
+  }
+  // Each year is closed before the next begins.
+  claim every low in 1..=@deeds.size {
+    every high in low..=@deeds.size {
+      if @date_of(low) is some(earlier) and @date_of(high) is some(later) {
+        earlier.year == later.year or @is_closed(earlier.year)
+      }
+    }
+  }
+  // Once a book has a dated deed or a closing, its last deed has a date.
   claim every deed in @deeds {
     deed.date is none or @deeds[@deeds.size - 1].date is not none
   }
+  claim @closings.is_empty() or @deeds.last()?.date is not none
   // `dated` is in order, has every uncancelled deed that has a date, and ends with one.
   claim every i in 0..@dated.size {
     every j in i + 1..@dated.size { @dated[i] < @dated[j] }
@@ -69,11 +115,26 @@ spec fn Book.date_of(self, number: Int) -> Date? {
   }
 }
 
+pub spec fn Book.is_closed(self, year: Int) -> Bool {
+  any closing in @closings { closing.year == year }
+}
+
+spec fn Book.is_closed_after(self, number: Int) -> Bool {
+  any closing in @closings { closing.last == number }
+}
+
+// It has an uncancelled deed that's dated in this year.
+pub spec fn Book.has_deed_of(self, year: Int) -> Bool {
+  any number in 1..=@deeds.size { @date_of(number) is some(date) and date.year == year }
+}
+
 // A new deed may have this date, or this lack of one.
 pub spec fn Book.takes_date(self, date: Date?) -> Bool {
   day = date else return every deed in @deeds { deed.date is none }
-  every number in 1..=@deeds.size {
-    if @date_of(number) is some(other) { other <= day }
+  every closing in @closings { closing.year < day.year } and every number in 1..=@deeds.size {
+    if @date_of(number) is some(other) {
+      other <= day and (other.year == day.year or @is_closed(other.year))
+    }
   }
 }
 
@@ -81,10 +142,13 @@ pub spec fn Book.takes_date(self, date: Date?) -> Bool {
 spec fn Book.has_fault(self, date: Date?, fault: DateFault) -> Bool {
   match fault {
     :needs_date => date is none
+    :closed(year) => date is some(day) and year >= day.year and @closings.last()?.year == year
     :later_deed(number, later) => date is some(day)
       and later > day
       and @date_of(number) == later
       and every higher in number + 1..=@deeds.size { @date_of(higher) is none }
+    :unclosed(year) =>
+      date is some(day) and year < day.year and @has_deed_of(year) and not @is_closed(year)
   }
 }
 
@@ -99,10 +163,21 @@ spec fn ends_before(earlier: Position, later: Position) -> Bool {
 
 pub fn Book.new(volume_pages: Pages) -> Book { Book { volume_pages } }
 
+// What the next deed comes after. A closing uses up the rest of its volume.
 pub fn Book.last_position(self) -> Position {
-  claim result == position_before(@deeds, @deeds.size)
+  claim result
+    == if @is_closed_after(@deeds.size) {
+      Position { ..position_before(@deeds, @deeds.size), last_page: @volume_pages }
+    } else {
+      position_before(@deeds, @deeds.size)
+    }
 
-  @deeds.last()?.position else position.start
+  last = @deeds.last()?.position else position.start
+  if @closings.last()?.last == last.number {
+    Position { ..last, last_page: @volume_pages }
+  } else {
+    last
+  }
 }
 
 pub fn Book.deed(self, number: Int) -> read Deed? {
@@ -122,13 +197,35 @@ fn Book.latest(self) -> (Int, Date)? {
   (number, @deeds[number - 1].date else panic("a dated deed has a date"))
 }
 
+pub fn Book.closing(self, year: Year) -> Closing? {
+  claim (result is not none) == @is_closed(year)
+  claim every closing in @closings { closing.year != year or result == closing }
+
+  @closings.last_where(closing => closing.year == year)
+}
+
+// Returns the closing that the book could now have for the year, if it could have one.
+pub fn Book.next_closing(self, year: Year) -> Closing? {
+  claim (result is not none) == (@has_deed_of(year) and not @is_closed(year))
+  claim if result is some(closing) { closing.year == year and closing.last == @deeds.size }
+
+  // Any earlier year that has an uncancelled deed is closed already.
+  (_, latest) = try @latest()
+  if latest.year != year or @closing(year) is not none { return none }
+  Closing { year, first: (@closings.last()?.last else 0) + 1, last: @deeds.size }
+}
+
 pub fn Book.date_fault(self, date: Date?) -> DateFault? {
   claim (result is none) == @takes_date(date)
   claim if result is some(fault) { @has_fault(date, fault) }
 
   day = date else return if @deeds.last()?.date is none { none } else { :needs_date }
+  if @closings.last() is some(closing) and closing.year >= day.year { return :closed(closing.year) }
+
   (number, latest) = try @latest()
-  if latest > day { :later_deed(number, latest) } else { none }
+  if latest > day { return :later_deed(number, latest) }
+  if latest.year < day.year and @closing(latest.year) is none { return :unclosed(latest.year) }
+  none
 }
 
 // Adds the deed if its position and its date can come next, and returns whether they can.
@@ -139,6 +236,7 @@ pub fn Book.add(edit self, take deed: Deed) -> Bool {
       and (old self).takes_date(old deed.date))
   claim @deeds == if result { old @deeds + [old deed] } else { old @deeds }
   claim @volume_pages == old @volume_pages and identical(@cancellations, old @cancellations)
+  claim @closings == old @closings
 
   Position { first_page, last_page, .. } = deed.position
   if not (1 <= first_page <= last_page) { return false }
@@ -159,8 +257,23 @@ pub fn Book.cancel(edit self, number: Int, reason: Str) {
     other == number or @cancellations.get(other) == (old @cancellations).get(other)
   }
 
-  claim @volume_pages == old @volume_pages and @deeds == old @deeds
+  claim @volume_pages == old @volume_pages and @deeds == old @deeds and @closings == old @closings
 
   @cancellations[number] = reason
   while @dated.last() is some(last) and @cancellations.has(last) { _ = @dated.pop() }
+}
+
+// Closes the book for the year if it can be, and returns whether it was.
+pub fn Book.close(edit self, year: Year) -> Bool {
+  claim if (old self).next_closing(year) is some(closing) {
+    result and @closings == old @closings + [closing]
+  } else {
+    not result and @closings == old @closings
+  }
+
+  claim @volume_pages == old @volume_pages and @deeds == old @deeds
+  claim identical(@cancellations, old @cancellations)
+
+  @closings.push(@next_closing(year) else return false)
+  true
 }

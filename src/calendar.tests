@@ -12,3 +12,8 @@ test "a date is written in only one way" {
   text = each("2026-3-2", "2026/03/02", "20260302", "02026-03-02", "2026-+3-02", "2026-03-02T00")
   expect parse_date(text) is none
 }
+
+test "a year is 1000 to 9999, in four digits" {
+  expect parse_year("1000") == 1000 and parse_year("9999") == 9999
+  expect parse_year(each("", "26", "0999", "02026", "+2026", "+026", "10000", "2e03")) is none
+}

@@ -6,11 +6,15 @@ import ./calendar { Date }
 import ./dating { BadDate }
 import ./display
 import ./numbering { BadDraft }
-import ./register { Cancellation, Entry, NewBook, Refusal, Register }
+import ./register { Cancellation, Entry, NewBook, Refusal, Register, YearEnd }
 import ./session { NameTaken, Receipt, Session }
 import ./transaction { Placeholder }
 
-pub type Request = book(NewBook) | cancel(Cancellation) | commit(transaction: Text, Date?)
+pub type Request =
+  | book(NewBook)
+  | cancel(Cancellation)
+  | close(YearEnd)
+  | commit(transaction: Text, Date?)
 
 // The entry has to be saved before the clerk is given the answer.
 pub data Decision { entry: Entry?, answer: Text, is_refusal: Bool = false }
@@ -65,7 +69,8 @@ pub fn decide(
   }
 
   // A book is refused only for another size, a cancellation for a missing deed or another reason,
-  // and a new commit for an unsound draft or a date that doesn't suit it.
+  // a new closing for a year with no uncancelled deed, and a new commit for an unsound draft or a
+  // date that doesn't suit it.
   claim if not register.refusals.has(fingerprint) {
     match request {
       :book(new_book) => succeeds
@@ -77,6 +82,10 @@ pub fn decide(
           == (register.deed(cancellation.deed) is none
             or (register.cancellation(cancellation.deed) is some(reason)
               and reason != cancellation.reason))
+      :close(end) => succeeds
+        and result.is_refusal
+          != (register.books.get(end.book) is some(book)
+            and (book.is_closed(end.year) or book.has_deed_of(end.year)))
       :commit(name, date) => if (old session).open.has(name) and not register.commits.has(name) {
         succeeds
           and result.is_refusal
@@ -116,6 +125,7 @@ spec fn carries_out(entry: Entry?, request: Request, register: Register) -> Bool
   match request {
     :book(asked) => entry is some(:book(saved)) and saved == asked
     :cancel(asked) => entry is some(:cancel(saved)) and saved == asked
+    :close(asked) => entry is some(:close(saved)) and saved == asked
     :commit(name, date) => entry is some(:commit(saved))
       and saved.transaction == name
       and every deed in saved.deeds { deed.date == date }
@@ -126,6 +136,7 @@ spec fn is_done(request: Request, register: Register) -> Bool {
   match request {
     :book(new_book) => register.books.has(new_book.name)
     :cancel(cancellation) => register.cancellation(cancellation.deed) is not none
+    :close(end) => register.books.get(end.book) is some(book) and book.is_closed(end.year)
     :commit(name, _) => register.commits.has(name)
   }
 }
@@ -134,6 +145,7 @@ fn grant(request: Request, register: Register, edit session: Session) -> Decisio
   match request {
     :book(new_book) => open_book(new_book, register)
     :cancel(cancellation) => cancel(cancellation, register)
+    :close(end) => close(end, register)
     :commit(name, date) => commit(name, date, register, edit session)
   }
 }
@@ -161,6 +173,16 @@ fn cancel(cancellation: Cancellation, register: Register) -> Decision {
   }
 
   Decision { entry: none, answer }
+}
+
+fn close(end: YearEnd, register: Register) -> Decision {
+  refused = Refused { reason: "{end.book} has no uncancelled deed of {end.year}" }
+  book = register.books.get(end.book) else fail refused
+  earlier = book.closing(end.year)
+  closing = earlier else book.next_closing(end.year) else fail refused
+
+  answer = "{end.book} is closed for {display.closing(closing)}"
+  Decision { entry: if earlier is none { Entry.close(end) } else { none }, answer }
 }
 
 fn commit(name: Str, date: Date?, register: Register, edit session: Session) -> Decision {
@@ -204,7 +226,9 @@ fn explain_date(bad: BadDate) -> Text {
   book = bad.book
   match bad.fault {
     :needs_date => "{book} needs a date"
+    :closed(year) => "{book} is closed for {year}"
     :later_deed(number, date) => "{display.deed_id(DeedId { book, number })} is dated {date}"
+    :unclosed(year) => "{book} must be closed for {year} first"
   }
 }
 

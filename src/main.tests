@@ -754,3 +754,52 @@ test "a deed can cite a later one only if that's cancelled" with scenarios {
     ]) == ["sales/1 is dated 2026-03-05"]
   })
 }
+
+test "a year is closed before the next begins, and then takes no more deeds" with scenarios {
+  with_office(() => {
+    expect refusals([
+      deed_script("oak", "sales", "2024-12-31"),
+      deed_script("elm", "sales", "2026-01-01"),
+      "close sales 2024",
+      "elm: commit 2026-01-01",
+      "close sales 2025",
+      "close sales 2026",
+      "cancel sales/2 Void",
+      deed_script("ash", "sales", "2024-12-31"),
+      "ash: commit 2025-06-01",
+      "ash: commit 2026-12-31",
+      "ash: commit 2027-01-01",
+    ])
+      == [
+        "sales must be closed for 2024 first",
+        "sales has no uncancelled deed of 2025",
+        "sales is closed for 2026",
+        "sales is closed for 2026",
+        "sales is closed for 2026",
+      ]
+  })
+}
+
+test "closing a year again changes nothing, even once its deeds are cancelled" with scenarios {
+  with_office(() => {
+    expect refusals([
+      deed_script("oak", "sales", "2026-03-02"),
+      "close sales 2026",
+      "cancel sales/1 Void",
+      deed_script("elm", "sales", "2027-01-04"),
+    ]) == []
+
+    before = read_file("office/journal")
+    expect play(["close sales 2026"]) == answers(["sales is closed for 2026: 1 deed, No. 1"])
+    expect read_file("office/journal") == before
+  })
+}
+
+test "a closing that was refused never closes the year that's begun since" with scenarios {
+  script = "close sales 2026\n{deed_script("oak", "sales", "2026-03-02")}"
+  with_office(() => {
+    expect refusals([script]) == ["sales has no uncancelled deed of 2026"]
+    expect refusals([script]) == ["sales has no uncancelled deed of 2026{as_before}"]
+    expect refusals([deed_script("elm", "sales", "2026-03-03")]) == []
+  })
+}

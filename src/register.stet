@@ -1,15 +1,22 @@
 // All that the office has committed. It changes only by entries, which are what the journal saves.
 import json { Json }
 import ./book { Book, Deed, DeedId }
-import ./calendar { Date }
+import ./calendar { Date, Year }
 import ./position { Pages, Position, follows, is_within_volume }
 
-pub type Entry = book(NewBook) | commit(Commit) | cancel(Cancellation) | refusal(Refusal)
+pub type Entry =
+  | book(NewBook)
+  | commit(Commit)
+  | cancel(Cancellation)
+  | refusal(Refusal)
+  | close(YearEnd)
+
 pub Entry is Json { is_saved = true }
 
 pub data NewBook { name: Text, volume_pages: Pages }
 pub data Commit { transaction: Text, deeds: List<Deed> }
 pub data Cancellation { deed: DeedId, reason: Text }
+pub data YearEnd { book: Text, year: Year }
 
 // `fingerprint` identifies one statement of one script.
 pub data Refusal { fingerprint: Text, reason: Text }
@@ -24,6 +31,7 @@ pub table Misfit        | message: Str {
   unknown_deed          | "names a deed that doesn't exist"
   repeated_cancellation | "cancels a deed again"
   repeated_refusal      | "refuses a statement again"
+  unclosable_year       | "closes a year that can't be closed"
 }
 
 pub type Register {
@@ -37,7 +45,9 @@ pub type Register {
   }
   // No book is lost or resized, and no deed is removed, moved, redated or reworded.
   claim every method { keeps_deeds((old self).books, @books) }
-  // A cancellation is final.
+  // A closing is final.
+  claim every method { keeps_closings((old self).books, @books) }
+  // So is a cancellation.
   claim every method {
     every id: DeedId {
       if (old self).cancellation(id) is some(reason) { @cancellation(id) == reason }
@@ -61,6 +71,14 @@ pub spec fn keeps_deeds(before: Map<Text, Book>, after: Map<Text, Book>) -> Bool
   }
 }
 
+spec fn keeps_closings(before: Map<Text, Book>, after: Map<Text, Book>) -> Bool {
+  every name, was in before {
+    after.get(name) is some(now)
+      and now.closings.size >= was.closings.size
+      and every k in 0..was.closings.size { now.closings[k] == was.closings[k] }
+  }
+}
+
 // Each book has gained the deeds that are for it, in their order, and no others.
 pub spec fn gains(before: Map<Text, Book>, deeds: [Deed], after: Map<Text, Book>) -> Bool {
   every name: Text {
@@ -69,6 +87,7 @@ pub spec fn gains(before: Map<Text, Book>, deeds: [Deed], after: Map<Text, Book>
         and now.volume_pages == was.volume_pages
         and now.deeds == was.deeds + deeds.filter(deed => deed.book == name)
         and identical(now.cancellations, was.cancellations)
+        and now.closings == was.closings
     } else {
       not after.has(name)
     }
@@ -138,6 +157,9 @@ pub spec fn Register.accepts(self, entry: Entry) -> Bool {
     :cancel(cancellation) =>
       @deed(cancellation.deed) is not none and @cancellation(cancellation.deed) is none
     :refusal(refusal) => not @refusals.has(refusal.fingerprint)
+    :close(end) => @books.get(end.book) is some(book)
+      and book.has_deed_of(end.year)
+      and not book.is_closed(end.year)
   }
 }
 
@@ -202,10 +224,20 @@ pub fn Register.apply(edit self, entry: Entry) {
   // A cancellation marks only the deed that it names.
   claim if succeeds and entry is :cancel(cancellation) {
     marks_only(old @books, cancellation.deed.book, @books)
+      and @books[cancellation.deed.book].closings == (old @books)[cancellation.deed.book].closings
       and @cancellation(cancellation.deed) == cancellation.reason
       and every id: DeedId {
         id == cancellation.deed or @cancellation(id) == (old self).cancellation(id)
       }
+      and identical(self, Register { ..old self, books: @books })
+  }
+
+  // A closing adds its book's next closing, and nothing else changes.
+  claim if succeeds and entry is :close(end) {
+    marks_only(old @books, end.book, @books)
+      and (old @books)[end.book].next_closing(end.year) is some(closing)
+      and @books[end.book].closings == (old @books)[end.book].closings + [closing]
+      and identical(@books[end.book].cancellations, (old @books)[end.book].cancellations)
       and identical(self, Register { ..old self, books: @books })
   }
 
@@ -221,6 +253,7 @@ pub fn Register.apply(edit self, entry: Entry) {
     :commit(commit) => @add_deeds(commit)
     :cancel(cancellation) => @cancel(cancellation)
     :refusal(refusal) => @add_refusal(refusal)
+    :close(end) => @close(end)
   }
 }
 
@@ -272,4 +305,9 @@ fn Register.cancel(edit self, cancellation: Cancellation) {
 fn Register.add_refusal(edit self, refusal: Refusal) {
   if @refusals.has(refusal.fingerprint) { fail Misfit.repeated_refusal }
   @refusals[refusal.fingerprint] = refusal.reason
+}
+
+fn Register.close(edit self, end: YearEnd) {
+  edit book = @books.get(end.book) else fail Misfit.unclosable_year
+  if not book.close(end.year) { fail Misfit.unclosable_year }
 }

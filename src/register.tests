@@ -75,3 +75,14 @@ test "an entry can't have a date that goes backwards, drop the date, or have two
   register.apply(:commit(Commit { transaction: "oak", deeds: [sale_dated(1, "2026-03-02")] }))
   expect register.apply(entry) fails failure and failure == misfit
 }
+
+test "only a year that has a deed can be closed, only once, and its volume takes no more" {
+  var register = with_sales()
+  close = Entry.close(YearEnd { book: "sales", year: 2026 })
+  expect register.apply(close) fails Misfit.unclosable_year
+
+  register.apply(:commit(Commit { transaction: "oak", deeds: [sale_dated(1, "2026-03-02")] }))
+  register.apply(close)
+  expect register.apply(close) fails Misfit.unclosable_year
+  expect register.apply(commit_of([sale_dated(2, "2027-01-04")])) fails Misfit.out_of_place
+}

@@ -4,10 +4,14 @@ import sha256 { Sha256 }
 import ./book { DeedId }
 import ./calendar { Date }
 import ./position { Pages }
-import ./register { Cancellation, NewBook }
+import ./register { Cancellation, NewBook, YearEnd }
 import ./transaction { Draft, DraftPhrase, Placeholder }
 
-pub type Statement = book(NewBook) | cancel(Cancellation) | step(transaction: Text, Step)
+pub type Statement =
+  | book(NewBook)
+  | cancel(Cancellation)
+  | close(YearEnd)
+  | step(transaction: Text, Step)
 
 pub type Step =
   | begin
@@ -85,9 +89,16 @@ fn Words.statement(edit self) -> Statement {
     return :cancel(Cancellation { deed, reason: @remainder("a reason") })
   }
 
+  if first == "close" {
+    book = @name("a book")
+    year = calendar.parse_year(@next())
+      else fail BadSyntax { expected: "a year, from 1000 to 9999" }
+    return :close(YearEnd { book, year })
+  }
+
   transaction = first.strip_suffix(":") else ""
   if not is_name(transaction) {
-    fail BadSyntax { expected: "book, cancel, or a transaction's name and a colon" }
+    fail BadSyntax { expected: "book, cancel, close, or a transaction's name and a colon" }
   }
 
   :step(transaction, @step(transaction))
