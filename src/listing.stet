@@ -1,15 +1,25 @@
-// The printed register, which accounts for every number and every page up to the last deed.
+// The printed register, which accounts for every number and every page up to the last deed, or
+// to the end of the last volume if that's closed.
 import io
 import printf
-import ./book { Book, Deed }
+import ./book { Book, Closing, Deed }
 import ./display
 import ./register { Register }
 
-pub fn write_book(register: Register, name: Str, book: Book, add: fn([u8]) fails io.Error) {
+// Given a closing, it writes only the volumes that the closing covers.
+pub fn write_book(
+  register: Register,
+  name: Str,
+  book: Book,
+  only: Closing?,
+  add: fn([u8]) fails io.Error,
+) {
   deeds = book.deeds.size.with_noun("deed", "deeds")
   add("Book {name}: {deeds}, in {display.volume_size(book.volume_pages)}\n")
 
-  for index, deed in book.deeds {
+  shown = if only is some(bound) { book.deeds[bound.first - 1..bound.last] } else { book.deeds[..] }
+  closing_after = Map.of(book.closings, closing => (closing.last, closing))
+  for deed in shown {
     at = deed.position
     if at.first_page == 1 { add("Volume {at.volume}\n") }
     pages = display.page_span(at.first_page, at.last_page)
@@ -19,7 +29,11 @@ pub fn write_book(register: Register, name: Str, book: Book, add: fn([u8]) fails
       add("    CANCELLED: {printf.replace_control_chars(reason)}\n")
     }
 
-    ends_volume = book.deeds.get(index + 1) is some(next) and next.position.volume != at.volume
+    closing = closing_after.get(at.number)
+    if closing is some(closed) { add("  Closed for {display.closing(closed)}\n") }
+
+    ends_volume = closing is not none
+      or (book.deed(at.number + 1) is some(next) and next.position.volume != at.volume)
     if ends_volume and at.last_page < book.volume_pages {
       add("  Left blank: {display.page_span(at.last_page + 1, book.volume_pages)}\n")
     }

@@ -2,6 +2,7 @@
 import cli
 import io
 import system
+import ./calendar { Year }
 import ./decision { Refused }
 import ./display
 import ./journal { Unreadable }
@@ -13,11 +14,16 @@ import ./session { Misstep }
 
 // Numbers a notary's deeds without gaps. OFFICE is the folder that holds the books.
 type Command =
-  | init(office: cli.File)                          // make an empty office
-  | run(office: cli.File, script: cli.FileOrDash?)  // run a script, or standard input
-  | register(office: cli.File, book: Text?)         // print one book, or all of them
+  | init(office: cli.File)                             // make an empty office
+  | run(office: cli.File, script: cli.FileOrDash?)     // run a script, or standard input
+  | register(office: cli.File, book: Text?, Printing)  // print one book, or all of them
+
+data Printing {
+  year: Text?,  // print only the volumes that were closed for this year
+}
 
 Command is cli.Cli
+Printing is cli.Cli { year as "--year YEAR" }
 
 const exit_refused: u8 = 1
 const exit_mistake: u8 = 2
@@ -60,7 +66,8 @@ fn run(command: Command) -> u8 {
   match command {
     :init(folder) => journal.create(folder.path())
     :run(folder, file) => return run_script(folder.path(), file?.path())
-    :register(folder, book) => print_register(folder.path(), book)
+    :register(folder, book, printing) =>
+      print_register(folder.path(), book, read_year(printing.year))
   }
 
   0
@@ -113,15 +120,29 @@ fn each_script_line<E>(take input: io.Reader, is_stdin: Bool, handle: fn(Int, [u
   }
 }
 
-fn print_register(folder: Path, only: Text?) {
+fn read_year(text: Text?) -> Year? {
+  calendar.parse_year(try text)
+    else fail Mistake { message: "--year takes a year, from 1000 to 9999" }
+}
+
+fn print_register(folder: Path, only: Text?, year: Year?) {
   opened = office.open(folder)
   books = opened.register.books
-  names = if only is some(name) { [name] } else { books.keys().sorted() }
+  var names = if only is some(name) { [name] } else { books.keys().sorted() }
+  if year is some(bound) {
+    names.retain(name => books.get(name)?.closing(bound) is not none)
+    if names.is_empty() {
+      subject = if only is some(name) { "{name} is" } else { "the books are" }
+      fail Mistake { message: "{subject} not closed for {bound}" }
+    }
+  }
+
   io.with_stdout(
     add => for index, name in names {
       book = books.get(name) else fail Mistake { message: "there's no book named {name}" }
       if index > 0 { add("\n") }
-      listing.write_book(opened.register, name, book, add)
+      closing = if year is some(bound) { book.closing(bound) } else { none }
+      listing.write_book(opened.register, name, book, closing, add)
     }
   )
 }

@@ -207,7 +207,7 @@ test "the engine agrees with a plain model" (actions: List<(Clerk, Action)>) {
   for shelf in Shelf.all {
     var printed = List<u8>()
     book = reopened.register.books.get(shelf.name) else panic("the book was opened")
-    listing.write_book(reopened.register, shelf.name, book, line => printed.extend(line))
+    listing.write_book(reopened.register, shelf.name, book, none, line => printed.extend(line))
     expect printed.utf8_lossy().lines()[1..].join("\n") == model.listing(shelf).join("\n")
   }
 }
