@@ -10,8 +10,18 @@ type Shelf = loans | sales
 type Point = s | t | u
 type Small = Int where 1 <= it <= 3
 type Length = Int where 1 <= it <= 6
+type Year = Int where 2026 <= it <= 2029
 
 const volume_pages = 5
+
+table Day | text: Str {
+  first   | "2026-01-31"
+  second  | "2026-02-01"
+  third   | "2026-12-31"
+  fourth  | "2027-01-01"
+  fifth   | "2027-01-02"
+  sixth   | "2029-01-01"
+}
 
 type Cite = own(Small) | others(Clerk, Small) | deed(Shelf, Small)
 type Cites = List<Cite> where it.size <= 3
@@ -25,12 +35,42 @@ type Action =
   | savepoint(Point)
   | roll_back_to(Point)
   | roll_back
-  | commit
+  | commit(Day?)
   | cancel(Shelf, Small)
+  | close(Shelf, Year)
+
+// The last two are several actions in a row, so that many books get through more than one year.
+type Errand = act(Action) | sign(Shelf, Small, Day) | sign_and_close(Shelf, Small, Day)
+
+fn Errand.actions(self) -> List<Action> {
+  match self {
+    :act(action) => [action]
+    :sign(shelf, count, day) => [:draft_citing(shelf, count), :commit(day)]
+    :sign_and_close(shelf, pages, day) => [
+      :draft_plain(shelf, pages),
+      :commit(day),
+      :close(shelf, year_of(day.text)),
+    ]
+  }
+}
+
+fn year_of(date: Str) -> Int { date[..4].to_int() else panic("a date") }
 
 // Each of `cited` is a placeholder such as ann1#2, or a deed such as sales/1.
 data ModelDraft { placeholder: Text, shelf: Shelf, pages: Int, cited: List<Text> }
-data ModelDeed { shelf: Shelf, pages: Int, cited: List<Text>, is_cancelled: Bool = false }
+
+// `date` is empty if there's none, and `closes` is the year whose closing came after this deed.
+data ModelDeed {
+  shelf: Shelf,
+  pages: Int,
+  cited: List<Text>,
+  date: Text,
+  is_cancelled: Bool = false,
+  closes: Int? = none,
+}
+
+fn ModelDeed.is_after(self, date: Str) -> Bool { not @is_cancelled and @date > date }
+fn ModelDeed.is_of(self, year: Int) -> Bool { not @is_cancelled and @date.starts_with("{year}") }
 
 // A savepoint is a copy of the drafts.
 data Desk {
@@ -45,11 +85,12 @@ data Model { deeds: List<ModelDeed> = [], citable: Map<Text, Int> = Map() }
 
 // Returns the deed's number, volume, first page and last page, by filling its book from the start.
 fn Model.locate(self, index: Int) -> (Int, Int, Int, Int) {
-  var number = 0, volume = 1, used = 0
+  var number = 0, volume = 1, used = 0, is_bound = false
   for deed in @deeds[..index + 1].filter(deed => deed.shelf == @deeds[index].shelf) {
-    if used + deed.pages > volume_pages { (volume, used) = (volume + 1, 0) }
+    if is_bound or used + deed.pages > volume_pages { (volume, used) = (volume + 1, 0) }
     number += 1
     used += deed.pages
+    is_bound = deed.closes is not none
   }
 
   (number, volume, used - @deeds[index].pages + 1, used)
@@ -74,9 +115,66 @@ fn Model.can_commit(self, drafts: [ModelDraft]) -> Bool {
   )
 }
 
-fn Model.commit(edit self, draft: ModelDraft) {
+// Returns every reason to refuse sound drafts this date.
+fn Model.objections(self, drafts: [ModelDraft], date: Str) -> List<Text> {
+  var reasons = List<Text>()
+  for index, deed in @deeds {
+    book = deed.shelf.name
+    is_written_in = drafts.any(draft => draft.shelf == deed.shelf)
+    is_cited = drafts.any(draft => draft.cited.any(cited => @citable.get(cited) == index))
+    if date.is_empty() {
+      if is_written_in and not deed.date.is_empty() { reasons.push("{book} needs a date") }
+      continue
+    }
+
+    is_last = not @deeds[index + 1..].any(next => next.shelf == deed.shelf and next.is_after(date))
+    if deed.is_after(date) and (is_cited or (is_written_in and is_last)) {
+      reasons.push("{book}/{@locate(index).0} is dated {deed.date}")
+    }
+
+    if not is_written_in { continue }
+    closed = @deeds.filter(other => other.shelf == deed.shelf).filter_map(other => other.closes)
+    if closed.any(year => year >= year_of(date)) {
+      reasons.push("{book} is closed for {closed[closed.size - 1]}")
+    }
+
+    for year in 2026..year_of(date) {
+      if deed.is_of(year) and not closed.has(year) {
+        reasons.push("{book} must be closed for {year} first")
+      }
+    }
+  }
+
+  reasons
+}
+
+// Returns such words as "2026: 3 deeds, Nos. 1-3", or none if the book isn't closed for the year.
+fn Model.closing(self, shelf: Shelf, year: Int) -> Text? {
+  var count = 0
+  for index, deed in @deeds.filter(deed => deed.shelf == shelf) {
+    count += 1
+    if deed.closes == year {
+      if count == 1 { return "{year}: 1 deed, No. {index + 1}" }
+      return "{year}: {count} deeds, Nos. {index + 2 - count}-{index + 1}"
+    }
+
+    if deed.closes is not none { count = 0 }
+  }
+
+  none
+}
+
+fn Model.close(edit self, shelf: Shelf, year: Int) {
+  if @closing(shelf, year) is none
+      and @deeds.any(deed => deed.shelf == shelf and deed.is_of(year)) {
+    edit last = @deeds.last_where(deed => deed.shelf == shelf) else panic("it has a deed")
+    last.closes = year
+  }
+}
+
+fn Model.commit(edit self, draft: ModelDraft, date: Str) {
   index = @deeds.size
-  @deeds.push(ModelDeed { shelf: draft.shelf, pages: draft.pages, cited: draft.cited })
+  @deeds.push(ModelDeed { shelf: draft.shelf, pages: draft.pages, cited: draft.cited, date })
   @citable[draft.placeholder] = index
   @citable["{draft.shelf.name}/{@locate(index).0}"] = index
 }
@@ -93,12 +191,41 @@ fn Model.listing(self, shelf: Shelf) -> List<Text> {
     }
 
     citations = deed.cited.map(cited => " {@citation(cited)}").join("")
-    lines.push("  No. {number}, {span(first, last)}: Deed{citations}")
+    dated = if deed.date.is_empty() { "" } else { " {deed.date}," }
+    lines.push("  No. {number},{dated} {span(first, last)}: Deed{citations}")
     if deed.is_cancelled { lines.push("    CANCELLED: Void") }
     (open_volume, used) = (volume, last)
+    if deed.closes is some(year) and @closing(shelf, year) is some(closing) {
+      lines.push("  Closed for {closing}")
+      if used < volume_pages { lines.push("  Left blank: {span(used + 1, volume_pages)}") }
+      used = volume_pages
+    }
   }
 
   lines
+}
+
+// Cuts the year's volumes out of a book's full register.
+fn bound_lines(lines: [Text], year: Int) -> List<Text> {
+  var kept = List<Text>()
+  for line in lines {
+    if line.starts_with("Volume") {
+      if kept.any(earlier => earlier.starts_with("  Closed for {year}")) { break }
+      if kept.any(earlier => earlier.starts_with("  Closed")) { kept.clear() }
+    }
+
+    kept.push(line)
+  }
+
+  kept
+}
+
+fn printed(opened: Office, shelf: Shelf, year: Year?) -> Text {
+  var bytes = List<u8>()
+  book = opened.register.books.get(shelf.name) else panic("the book was opened")
+  closing = if year is some(bound) { book.closing(bound) } else { none }
+  listing.write_book(opened.register, shelf.name, book, closing, line => bytes.extend(line))
+  bytes.utf8_lossy().lines()[1..].join("\n")
 }
 
 fn model_draft(paper: Paper, name: Str, number: Int, desks: [Desk]) -> ModelDraft {
@@ -129,15 +256,19 @@ fn add_draft(edit runner: Runner, edit desk: Desk, draft: ModelDraft) {
   desk.drafts.push(draft)
 }
 
-test "the engine agrees with a plain model" (actions: List<(Clerk, Action)>) {
+fn compare_with_model(take actions: List<(Clerk, Action)>, uses_dates: Bool) {
+  for clerk in Clerk.all { actions.push((clerk, :commit(none))) }
+
   journal.create("office")
   var runner = Runner.new(office.open("office")), model = Model {}
   for shelf in Shelf.all { _ = runner.say("book {shelf.name} {volume_pages}") }
   var desks: List<Desk> = [begin(edit runner, "ann"), begin(edit runner, "bob")]
 
-  for turn, (clerk, action) in actions + [(Clerk.ann, Action.commit), (Clerk.bob, Action.commit)] {
+  for turn, (clerk, action) in actions {
     var desk = desks[Int(clerk)]
     name = copy desk.name
+    date = if uses_dates and action is :commit(some(day)) { day.text } else { "" }
+    objections = model.objections(desk.drafts, date)
     match action {
       :draft(paper) =>
         add_draft(edit runner, edit desk, model_draft(paper, name, desk.issued + 1, desks))
@@ -179,15 +310,29 @@ test "the engine agrees with a plain model" (actions: List<(Clerk, Action)>) {
         _ = runner.say("{name}: rollback")
         desk = begin(edit runner, "{clerk.name}{turn}")
       }
-      :commit if model.can_commit(desk.drafts) => {
-        for draft in desk.drafts { model.commit(draft) }
-        expect runner.say("{name}: commit").lines()[1..].join("\n")
+      :commit(_) if not model.can_commit(desk.drafts) => expect runner.say(
+        "{name}: commit {date}"
+      ) fails Refused { .. }
+      :commit(_) if not objections.is_empty() => expect runner.say(
+        "{name}: commit {date}"
+      ) fails Refused(refused) and objections.has(refused.reason)
+      :commit(_) => {
+        for draft in desk.drafts { model.commit(draft, date) }
+        expect runner.say("{name}: commit {date}").lines()[1..].join("\n")
           == desk.drafts
             .map(draft => "  {draft.placeholder} is {model.citation(draft.placeholder)}")
             .join("\n")
         desk = begin(edit runner, "{clerk.name}{turn}")
       }
-      :commit => expect runner.say("{name}: commit") fails Refused { .. }
+      :close(shelf, year) => {
+        model.close(shelf, year)
+        line = "close {shelf.name} {year}"
+        if model.closing(shelf, year) is some(closing) {
+          expect runner.say(line) == "{shelf.name} is closed for {closing}"
+        } else {
+          expect runner.say(line) fails Refused { .. }
+        }
+      }
       :cancel(shelf, number) => {
         line = "cancel {shelf.name}/{number} Void"
         if model.citable.get("{shelf.name}/{number}") is some(index) {
@@ -205,9 +350,20 @@ test "the engine agrees with a plain model" (actions: List<(Clerk, Action)>) {
   reopened = office.open("office")
   expect reopened.register.books.size == Shelf.all.size
   for shelf in Shelf.all {
-    var printed = List<u8>()
-    book = reopened.register.books.get(shelf.name) else panic("the book was opened")
-    listing.write_book(reopened.register, shelf.name, book, none, line => printed.extend(line))
-    expect printed.utf8_lossy().lines()[1..].join("\n") == model.listing(shelf).join("\n")
+    lines = model.listing(shelf)
+    expect printed(reopened, shelf, none) == lines.join("\n")
+    for year in 2026..=2029 {
+      if model.closing(shelf, year) is none { continue }
+      expect printed(reopened, shelf, year) == bound_lines(lines, year).join("\n")
+    }
   }
+}
+
+test "the engine agrees with a plain model" (actions: List<(Clerk, Action)>) {
+  compare_with_model(actions, uses_dates: each(false, true))
+}
+
+test "the engine agrees with the model over several years" (errands: List<(Clerk, Errand)>) {
+  actions = errands.flat_map(((clerk, errand)) => errand.actions().map(action => (clerk, action)))
+  compare_with_model(actions, uses_dates: true)
 }
