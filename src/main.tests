@@ -985,3 +985,54 @@ test "the binder's copy needs a year that's closed" with scenarios {
       == CommandResult { exit_code: 2, stderr: "deeds: {message}\n" }
   })
 }
+
+// The scripts `june`, `july` and `january` each enter a deed, and `close` closes 2026. The office
+// already has sales/1, of March 2026.
+fn with_open_year(scene: fn()) {
+  with_office(() => {
+    expect refusals([deed_script("march", "sales", "2026-03-02")]) == []
+    for (name, date) in [
+      ("june", "2026-06-01"),
+      ("july", "2026-07-01"),
+      ("january", "2027-01-04"),
+    ] {
+      write_file(name, deed_script(name, "sales", date))
+    }
+
+    write_file("close", "close sales 2026")
+    scene()
+  })
+}
+
+test "whatever fails, a closing is made whole or not at all" with scenarios {
+  with_open_year(() => check_all_or_nothing("run office close", reads: ["register office"]))
+}
+
+test "dated commits and closings at once act as if one ran after the other" with scenarios {
+  (first, second) =
+    each(("june", "july"), ("close", "june"), ("close", "january"), ("close", "close"))
+  with_open_year(() => {
+    check_concurrent("run office {first}", "run office {second}", reads: ["register office"])
+  })
+}
+
+test "whatever fails, a closing that the head has lost still counts" with scenarios {
+  refusal = "line 3 refused: sales is closed for 2026"
+  with_open_year(() => {
+    run_and_restore_head("close sales 2026")
+    first = simulate(() => run_command("run office june"))
+    if first.exit_code is 0 | 1 { expect first.stdout.contains(refusal) }
+
+    power_loss()
+    expect run_command("run office june").stdout.contains(refusal)
+  })
+}
+
+test "a date's refusal that the head has lost stands once the year is closed" with scenarios {
+  january = deed_script("january", "sales", "2027-01-04")
+  with_open_year(() => {
+    run_and_restore_head(january)
+    expect refusals(["close sales 2026"]) == []
+    expect refusals([january]) == ["sales must be closed for 2026 first{as_before}"]
+  })
+}

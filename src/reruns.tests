@@ -16,19 +16,32 @@ type Small = Int where 1 <= it <= 2
 type Cite = deed(Shelf, Small) | placeholder(Matter, Small)
 data Paper { shelf: Shelf, pages: Small, cite: Cite? }
 
+table Day | text: Str {
+  undated | ""
+  spring  | "2026-03-02"
+  autumn  | "2026-10-01"
+  next    | "2027-01-04"
+}
+
 type Line =
   | book(Shelf, Small)
   | cancel(Shelf, Small, reason: Small)
+  | close(Shelf, Small)
   | draft(Matter, Paper)
-  | draft_and_commit(Matter, Paper)
+  | draft_and_commit(Matter, Paper, Day)
   | revise(Matter, Small, Paper)
   | roll_back_drafts(Matter)
   | roll_back(Matter)
-  | commit(Matter)
+  | commit(Matter, Day)
 
 type Terminal = left | right
 type LineCount = Int where 1 <= it <= 12
-type Event = advance(Terminal, LineCount) | restart(Terminal) | rival(Shelf)
+
+type Event =
+  | advance(Terminal, LineCount)
+  | restart(Terminal)
+  | rival(Shelf, Day)
+  | rival_closing(Shelf, Small)
 
 fn Paper.words(self) -> Text {
   cited = match @cite {
@@ -44,13 +57,14 @@ fn Line.words(self) -> Text {
   match self {
     :book(shelf, pages) => "book {shelf.name} {pages}"
     :cancel(shelf, number, reason) => "cancel {shelf.name}/{number} Reason {reason}"
+    :close(shelf, year) => "close {shelf.name} {2025 + year}"
     :draft(matter, paper) => "{matter.name}: draft {paper.words()}"
-    :draft_and_commit(matter, paper) =>
-      "{matter.name}: draft {paper.words()}\n{matter.name}: commit"
+    :draft_and_commit(matter, paper, day) =>
+      "{matter.name}: draft {paper.words()}\n{matter.name}: commit {day.text}"
     :revise(matter, number, paper) => "{matter.name}: revise #{number} {paper.words()}"
     :roll_back_drafts(matter) => "{matter.name}: rollback start"
     :roll_back(matter) => "{matter.name}: rollback"
-    :commit(matter) => "{matter.name}: commit"
+    :commit(matter, day) => "{matter.name}: commit {day.text}"
   }
 }
 
@@ -92,43 +106,56 @@ fn Run.advance(edit self, count: Int, script: [Text], edit told: List<Text>) {
   }
 }
 
-// Another script enters one deed, and opens its book if need be.
-fn run_rival(name: Str, shelf: Shelf) {
+// Another script enters one deed, and opens its book or tries other dates if need be.
+fn run_rival(name: Str, shelf: Shelf, day: Day) {
   var run = Run.new()
   _ = run.answer("{name}: begin")
   _ = run.answer("book {shelf.name} 2")
   _ = run.answer("{name}: draft {shelf.name} 1 Rival")
-  expect run.answer("{name}: commit").starts_with("{name}: committed 1 deed")
+  done = "{name}: committed 1 deed"
+  for tried in [day][..] + Day.all {
+    if run.answer("{name}: commit {tried.text}").starts_with(done) { return }
+  }
+
+  expect run.answer("{name}: commit 2028-01-03").starts_with(done)
 }
 
 test "all runs of a script get the same answers" (lines: List<Line>, events: List<Event>) {
   journal.create("office")
   script = script_of(lines)
   var runs: List<Run> = [Run.new(), Run.new()], told = List<Text>(), rival_deeds = 0
+  var rivals_told = List<Text>()
   for index, event in events {
     match event {
       :advance(terminal, count) => runs[Int(terminal)].advance(count, script, edit told)
       :restart(terminal) => runs[Int(terminal)] = Run.new()
-      :rival(shelf) => {
-        run_rival("rival{index}", shelf)
+      :rival(shelf, day) => {
+        run_rival("rival{index}", shelf, day)
         rival_deeds += 1
+      }
+      :rival_closing(shelf, year) => {
+        var rival = Run.new()
+        _ = rival.answer("rival{index}: begin")
+        rivals_told.push(rival.answer(Line.close(shelf, year).words()))
       }
     }
   }
 
   for edit run in runs { run.advance(script.size, script, edit told) }
 
-  // The register has just the deeds and cancellations that the clerk was told of.
+  // The register has just the deeds, cancellations and closings that the clerks were told of.
   opened = office.open("office")
   register = opened.register
   deeds_told = told.sum(answer => answer.count(" (vol. "))
   expect register.books.values().sum(book => book.deeds.size) == deeds_told + rival_deeds
   expect register.books.values().sum(book => book.cancellations.size)
     == Set.of(told.filter(answer => answer.ends_with(" is cancelled"))).size
+  expect register.books.values().sum(book => book.closings.size)
+    == Set.of((told + rivals_told).filter(answer => answer.contains(", No"))).size
 
   // Even when all that the script lacked exists, another run writes nothing.
   for shelf in Shelf.all {
-    for copy_number in 1..=2 { run_rival("{shelf.name}{copy_number}", shelf) }
+    for copy_number in 1..=2 { run_rival("{shelf.name}{copy_number}", shelf, :undated) }
   }
 
   saved = io.read("office/journal")

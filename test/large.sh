@@ -17,3 +17,16 @@ awk 'BEGIN {
 [ "$(grep -c '^  No\. ' register)" = 200000 ]
 [ "$(sed -n 3p register)" = '  No. 1, pp. 1-7: See sales/200000 (vol. 7143, pp. 162-168)' ]
 [ "$(tail -n 1 register)" = '  No. 200000, pp. 162-168: See sales/1 (vol. 1, pp. 1-7)' ]
+
+# As many again are dated, and cite the first lot. One closing covers them all.
+awk 'BEGIN {
+  print "dated: begin"
+  for (i = 1; i <= 200000; i++) print "dated: draft sales 7 See {sales/" i "}"
+  print "dated: commit 2026-03-02\nclose sales 2026"
+}' > script
+
+"$PROGRAM" run office script > told
+"$PROGRAM" register office --year 2026 > register
+[ "$(tail -n 1 told)" = 'sales is closed for 2026: 400,000 deeds, Nos. 1-400000' ]
+[ "$(grep -c ', 2026-03-02, ' register)" = 200000 ]
+[ "$(tail -n 1 register)" = '  Left blank: pp. 141-200' ]
