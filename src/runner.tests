@@ -1,4 +1,5 @@
 // Plays generated scripts against the engine and against a plain model of the spec.
+import random
 import system { FakeDisk }
 import ./journal
 import ./listing
@@ -37,22 +38,8 @@ type Action =
   | roll_back
   | commit(Day?)
   | cancel(Shelf, Small)
+  | cancel_recent(Shelf, Small)  // This counts back from the book's last deed.
   | close(Shelf, Year)
-
-// The last two are several actions in a row, so that many books get through more than one year.
-type Errand = act(Action) | sign(Shelf, Small, Day) | sign_and_close(Shelf, Small, Day)
-
-fn Errand.actions(self) -> List<Action> {
-  match self {
-    :act(action) => [action]
-    :sign(shelf, count, day) => [:draft_citing(shelf, count), :commit(day)]
-    :sign_and_close(shelf, pages, day) => [
-      :draft_plain(shelf, pages),
-      :commit(day),
-      :close(shelf, year_of(day.text)),
-    ]
-  }
-}
 
 fn year_of(date: Str) -> Int { date[..4].to_int() else panic("a date") }
 
@@ -256,6 +243,15 @@ fn add_draft(edit runner: Runner, edit desk: Desk, draft: ModelDraft) {
   desk.drafts.push(draft)
 }
 
+fn cancel(edit runner: Runner, edit model: Model, deed: Str) {
+  if model.citable.get(deed) is some(index) {
+    _ = runner.say("cancel {deed} Void")
+    model.deeds[index].is_cancelled = true
+  } else {
+    expect runner.say("cancel {deed} Void") fails Refused { .. }
+  }
+}
+
 fn compare_with_model(take actions: List<(Clerk, Action)>, uses_dates: Bool) {
   for clerk in Clerk.all { actions.push((clerk, :commit(none))) }
 
@@ -333,14 +329,10 @@ fn compare_with_model(take actions: List<(Clerk, Action)>, uses_dates: Bool) {
           expect runner.say(line) fails Refused { .. }
         }
       }
-      :cancel(shelf, number) => {
-        line = "cancel {shelf.name}/{number} Void"
-        if model.citable.get("{shelf.name}/{number}") is some(index) {
-          _ = runner.say(line)
-          model.deeds[index].is_cancelled = true
-        } else {
-          expect runner.say(line) fails Refused { .. }
-        }
+      :cancel(shelf, number) => cancel(edit runner, edit model, "{shelf.name}/{number}")
+      :cancel_recent(shelf, back) => {
+        number = model.deeds.count(deed => deed.shelf == shelf) + 1 - back
+        if number >= 1 { cancel(edit runner, edit model, "{shelf.name}/{number}") }
       }
     }
 
@@ -363,7 +355,24 @@ test "the engine agrees with a plain model" (actions: List<(Clerk, Action)>) {
   compare_with_model(actions, uses_dates: each(false, true))
 }
 
-test "the engine agrees with the model over several years" (errands: List<(Clerk, Errand)>) {
-  actions = errands.flat_map(((clerk, errand)) => errand.actions().map(action => (clerk, action)))
+// Drawn lists seldom get far into a book's life, so here the days move on, with slips both ways.
+test "the engine agrees with the model over several years" (seed: u64) {
+  var rng = random.new(seed), actions = List<(Clerk, Action)>()
+  for step in 0..36 {
+    clerk = Clerk.all[rng.below(2)]
+    shelf = Shelf.all[rng.below(2)]
+    small = 1 + rng.below(3)
+    day = Day.all[(step / 6 + rng.below(4) - 2).clamp(0, Day.all.size - 1)]
+    errand: List<Action> = match rng.below(8) {
+      0 => [:close(shelf, year_of(day.text))]
+      1 => [:cancel_recent(shelf, small), :cancel_recent(shelf, 1)]
+      2 => [:commit(none), :roll_back]
+      3 | 4 => [:draft_citing(shelf, small), :commit(day), :roll_back]
+      else => [:draft_plain(shelf, small), :commit(day)]
+    }
+
+    for action in errand { actions.push((clerk, action)) }
+  }
+
   compare_with_model(actions, uses_dates: true)
 }
