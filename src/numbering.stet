@@ -37,13 +37,13 @@ spec fn count_in(drafts: [Draft?], book: Str) -> Int {
   drafts.count(slot => slot is some(draft) and draft.book == book)
 }
 
-spec fn are_dated(deeds: [Deed?], date: Date?) -> Bool {
+pub spec fn are_dated(deeds: [Deed?], date: Date?) -> Bool {
   every slot in deeds {
     if slot is some(deed) { deed.date == date }
   }
 }
 
-spec fn has_wordings(
+pub spec fn has_wordings(
   drafts: [Draft?],
   deeds: [Deed?],
   outcomes: Outcomes,
@@ -60,7 +60,7 @@ spec fn has_wordings(
   }
 }
 
-spec fn own_ids(deeds: [Deed?]) -> [DeedId?] {
+pub spec fn own_ids(deeds: [Deed?]) -> [DeedId?] {
   deeds.map(slot => slot.map(deed => DeedId { book: deed.book, number: deed.position.number }))
 }
 

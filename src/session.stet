@@ -249,6 +249,7 @@ pub fn Session.commit(edit self, name: Str, date: Date?, register: Register) -> 
       else fail NameTaken {}
   } else {
     numbered = numbering.number_drafts(register, @ended, name, transaction.drafts, date)
+    proof dating.deeds_stand_for_drafts(register, @ended, name, transaction.drafts, date, numbered)
     dating.check(register, numbered)
     numbered
   }
