@@ -34,6 +34,8 @@ None.
 - A transaction with no drafts can commit, which takes its name. It has no deed to date, so it's a repeat with any date or none.
 - A commit with no date may cite a deed of any date.
 - A year whose deeds were all cancelled before it was closed needs no closing, and can't have one. The book's next closing covers them.
+- A closing's count has commas, like a book's, and its numbers don't: `1,200 deeds, Nos. 1-1200`.
+- With `--year`, a book that doesn't exist counts as not closed.
 - Opening a book again with the same size, or cancelling a deed again for the same reason, succeeds and changes nothing. Another size or reason is refused.
 - A refusal is saved before it's shown, so it takes as long as a commit, and exits with 3 if it can't be saved.
 - A cancellation's reason is plain text, with no citations.

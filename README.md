@@ -47,7 +47,9 @@ program that was writing it may have died. A script that's named as a file needs
 | `NAME: rollback POINT` | Undoes the drafts and revisions since that point. Their placeholders aren't reused |
 | `NAME: rollback` | Abandons the transaction, as the end of the script does too |
 | `NAME: commit` | Numbers the deeds, saves them, and then prints their numbers |
+| `NAME: commit DATE` | Does the same, and gives all of the deeds that date, for good |
 | `cancel BOOK/N REASON` | Marks a deed as cancelled. It keeps its number and its pages |
+| `close BOOK YEAR` | Rules off the book's year for binding |
 
 In a deed's wording, `{#2}` cites a placeholder of the same transaction, even one that's yet to be
 drafted. `{oak#1}` cites one of another transaction in the script, which has to commit first, and
@@ -64,6 +66,32 @@ what was refused is refused again.
 | 3 | A file couldn't be read or written, or the office is missing or damaged |
 | 141 | `register` was piped to a program that stopped reading, such as `head` |
 
+## Dates and closings
+
+A date is a real day, written YYYY-MM-DD, and a year is 1000 to 9999. The clock plays no part. A book
+needs no dates until it's given one. A new commit is refused whole if any book that it writes in:
+
+| Condition | Reason given |
+|-|-|
+| has a dated deed, even a cancelled one, and the commit has no date | `sales needs a date` |
+| is closed for the date's year or a later one | `sales is closed for 2026` |
+| has an uncancelled deed of a later date | `sales/2 is dated 2026-03-05` |
+| has an uncancelled deed of an earlier year that isn't closed | `sales must be closed for 2026 first` |
+
+It's refused too if it cites an uncancelled deed of a later date, in any book. Equal dates are fine,
+and years may be skipped. To cure a mistyped date, cancel the deed and enter it under a new name.
+
+`close sales 2026` needs an uncancelled deed of 2026, and covers every deed since the book's last
+closing, including undated and cancelled ones. The next deed opens a new volume. A closed year's deeds
+can still be cited and cancelled, and closing it again gives the same answer.
+
+**A closing can't be undone.** If a deed is dated 2062 by mistake and the book is closed for 2062, it
+never takes a date before 2063 again. So cancel that deed, and don't close its year.
+
+`register OFFICE [BOOK] --year 2026` prints the binder's copy, which has each book's heading and just
+the volumes that its closing for 2026 covers. Books that aren't closed for that year are left out, and
+it's a mistake if that leaves none.
+
 ## Where an office can't know what you meant
 
 **An edited script can enter a deed twice.** A script is known by its statements from the top. If you
@@ -79,15 +107,18 @@ again under another name.
 
 **A refusal stands in an unchanged script,** even once the missing book or deed exists, since the
 script may have gone on to enter the deed another way. To try a refused line afresh, repeat it at the
-end of the script. If its transaction was rolled back, draft the deed there under a new name.
+end of the script. If its transaction was rolled back, draft the deed there under a new name. The same
+goes for a `close` that came too early, and for a commit that had to wait for a closing.
 
 ## The files
 
 An office is a folder with two files. `journal` has a checksummed line of JSON for each book, commit,
-cancellation and refusal, and `head` says how much of it is known to be on the disk. A torn or garbled
-line past the head is what a crash left, and is ignored. A bad line before the head is damage, and so
-is a head that's two or more lines behind. Any command that reads damage stops, so that no number is
-given out again. Back up the two files while no script is running, and restore them together.
+cancellation, closing and refusal, and `head` says how much of it is known to be on the disk. A torn or
+garbled line past the head is what a crash left, and is ignored. A bad line before the head is damage,
+and so is a head that's two or more lines behind. Any command that reads damage stops, so that no number
+is given out again. Back up the two files while no script is running, and restore them together.
+
+Once an office has a dated deed, a build from before dates calls it damaged, and adds nothing to it.
 
 One whole line past the head counts as committed, whether a kill left it or an older `head` was put
 back. Before `run` or `register` shows anything that rests on it, it replaces the journal with a new
@@ -101,13 +132,22 @@ second and up to 1 GB of memory to read.
 
 **Proved,** of the engine in memory:
 - Each book's numbers run from 1 with no gaps or repeats. No deed straddles two volumes or shares a
-  page, and a new volume opens only for a deed that won't fit.
-- No change to the register removes, moves or rewords a deed, or undoes a cancellation. A commit adds
-  exactly its deeds, a cancellation marks only the deed that it names, and a refusal touches no book.
+  page, and a new volume opens only for a deed that won't fit, and for the first after a closing.
+- In each book, the dates of the uncancelled deeds never go backwards as the numbers rise.
+- A closing covers every deed since the one before, and never changes. Every deed that's entered in
+  its book afterwards has a later year and a later volume.
+- No change to the register removes, moves, redates or rewords a deed, or undoes a cancellation. A
+  commit adds exactly its deeds, a cancellation marks only the deed that it names, a closing closes
+  only its own book and year, and a refusal touches no book.
 - A new commit makes one deed for each remaining draft, of the same book and length, and numbers them
   in the order that they were drafted. It replaces each placeholder that they cite with the deed that
   the placeholder became. On its first try it's refused only for a missing book, a deed longer than
-  a volume, or a citation that has no deed.
+  a volume, a citation that has no deed, or one of the rules about dates.
+- A new commit that breaks a rule about dates is always refused. The deeds of one that goes through,
+  even as a repeat, have its date, or like it have none. The reason that's printed is only tested.
+- On its first try, a `close` is refused just if the year is neither closed nor has an uncancelled
+  deed in that book. Closing a closed year enters nothing. That its answer reads the same is only
+  tested.
 - A commit's receipt pairs each placeholder with its own deed, and those are the deeds that are
   saved. Putting the receipt into words is only tested.
 - A rollback to a savepoint leaves the drafts just as they were when it was set, and no step changes
@@ -116,14 +156,14 @@ second and up to 1 GB of memory to read.
 - A step other than a commit fails only if it begins a name that the script has used, or its
   transaction, draft or savepoint isn't there.
 - The register takes every entry that a script makes, so none is turned away after it's numbered.
-- A statement that's tried a second time enters no book, deed or cancellation, whatever was entered
-  in between. If it was refused, it's refused again, and a commit of the same drafts gets the same
-  deeds back. Recognizing a line as the same statement of the same script is only tested.
+- A statement that's tried a second time enters no book, deed, cancellation or closing, whatever was
+  entered in between. If it was refused, it's refused again, and a commit of the same drafts and date
+  gets the same deeds back. Recognizing a line as the same statement of the same script is only tested.
 
 **Proved,** of the order of the program's calls:
-- A book, commit or cancellation is decided after the run has taken its turn at the journal, and the
-  clerk is answered only once its entry, or its refusal, has been appended. An append syncs the
-  journal before it replaces the head, and `init` saves a head only where it has found none. That
+- A book, commit, cancellation or closing is decided after the run has taken its turn at the journal,
+  and the clerk is answered only once its entry, or its refusal, has been appended. An append syncs
+  the journal before it replaces the head, and `init` saves a head only where it has found none. That
   this is enough to survive a crash is only tested.
 - A turn that finds a whole line past the head copies the journal, reads on to the end of that line
   and then saves the head, before anything is decided. It's only tested that the line is found, that
@@ -132,18 +172,19 @@ second and up to 1 GB of memory to read.
 The proofs don't rule out every panic, such as one for lack of memory.
 
 **Checked on every change, and again whenever the journal is read:** that each deed has the position
-that comes next in its book, and that each citation names a deed that exists. The first proof above
-rests on this check, so it also holds for a journal that the program didn't write.
+that comes next in its book and a date that the book allows, that each citation names a deed that
+exists, and that each closing is allowed. The first three proofs above rest on these checks, so they
+also hold for a journal that the program didn't write.
 
 **Only tested:**
-- Reading scripts, passing each statement to the right step, and printing answers and registers.
-  Generated scripts are compared with a plain model.
+- Reading scripts and dates, passing each statement to the right step, and printing answers, registers
+  and the binder's copy. Generated scripts are compared with a plain model.
 - That only the whole lines of standard input count. A script is cut off at each of its bytes.
 - That all runs of a whole script get the same answers. Generated scripts are run many times over,
   overlapping and cut off, while other scripts make the books and deeds that they lacked.
-- That commits and refusals are whole and lasting, that runs take turns, and that readers hold up no
-  writer. The tests simulate kills, power cuts and failing disks, also one after another, and kill
-  the built program.
+- That commits, closings and refusals are whole and lasting, that runs take turns, and that readers
+  hold up no writer. The tests simulate kills, power cuts and failing disks, also one after another,
+  and kill the built program.
 - That an entry which was shown keeps its place when an older head is put back, through those faults.
 - That the journal reads back as it was written, even by an earlier build, and that damage to the
   files is found.
