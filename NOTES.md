@@ -1,7 +1,7 @@
 # Notes
 
 ## Open questions
-None.
+- Should a deed be restored if that would bind two years together? Say that a book's only deed of 2026 is cancelled, and 2027 then begins with no closing between them. The dates would be in order, but closing 2026 would take in the deeds of 2027, for good. The ticket doesn't say, so rule 13 is kept and the `restore` is refused.
 
 ## Rules that must always hold
 1. The deeds in each book are numbered 1, 2, 3 and so on, with no gaps or repeats, whatever work was abandoned.
@@ -16,6 +16,9 @@ None.
 10. Wherever standard input is cut off, the office ends up as if only its whole lines had been given.
 11. In each book, the dates of the uncancelled deeds never go backwards as the numbers rise, however clerks' work overlaps.
 12. Once a book is closed for a year, no deed is ever added to that year or its volumes, and the closing never changes.
+13. Of a book's uncancelled deeds with dates, a closing covers just those of its year, and those since the last closing are all of one year.
+14. A cancellation or restoration that was shown to anyone stays in the register for good, unchanged and in its order.
+15. Running a script again never enters one of its cancellations or restorations a second time, whatever was done to the deed in between.
 
 ## Other rules
 - A committed transaction's name is taken for good. In any script, the same deeds with the same date get the same numbers back with "already committed", which isn't a refusal, and other deeds are refused.
@@ -36,8 +39,11 @@ None.
 - A year whose deeds were all cancelled before it was closed needs no closing, and can't have one. The book's next closing covers them.
 - A closing's count has commas, like a book's, and its numbers don't: `1,200 deeds, Nos. 1-1200`.
 - With `--year`, a book that doesn't exist counts as not closed.
-- Opening a book again with the same size, or cancelling a deed again for the same reason, succeeds and changes nothing. Another size or reason is refused.
+- Opening a book again with the same size succeeds and changes nothing. Another size is refused.
+- A `cancel` is a repeat if the deed was ever cancelled for that reason, and a `restore` if it was ever restored for it. A repeat succeeds and changes nothing, even where the dates would now bar it. Reasons are compared exactly.
+- Any other `cancel` needs a deed that's in force, and any other `restore` one that's cancelled.
+- A `restore` is refused if the deed's date would break rule 11 or 13. That its year is closed is no bar, and neither is a citation between it and a deed of any date.
 - A refusal is saved before it's shown, so it takes as long as a commit, and exits with 3 if it can't be saved.
-- A cancellation's reason is plain text, with no citations.
+- The reason for a cancellation or a restoration is plain text, with no citations.
 - The register lists books by name, and prints control characters, including tabs and the marks that set the direction of text, as U+FFFD.
 - `init` leaves an existing office as it is, even if its head is behind, and no other command makes one.
