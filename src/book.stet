@@ -1,4 +1,5 @@
 // One book of deeds. It only ever grows, and only by the deed that comes next.
+import sorted { SortedMap }
 import ./calendar { Date, Year }
 import ./position { Pages, Position, follows, is_within_volume, page_count }
 
@@ -26,9 +27,8 @@ pub type Book {
   pub readonly deeds: List<Deed> = [],
   pub readonly cancellations: Map<Int, Text> = Map(),  // the reason, by the deed's number
   pub readonly closings: List<Closing> = [],
-  // The numbers of the dated deeds. Cancelled ones are dropped once they come last, so that no
-  // commit has to search back through them.
-  dated: List<Int> = [],
+  // The numbers of the uncancelled deeds with dates, so that no search goes through cancelled ones.
+  dated: SortedMap<Int, ()> = SortedMap.new(),
 }
   // The numbers have no gaps or repeats.
   claim every i in 0..@deeds.size { @deeds[i].position.number == i + 1 }
@@ -96,15 +96,9 @@ pub type Book {
     deed.date is none or @deeds[@deeds.size - 1].date is not none
   }
   claim @closings.is_empty() or @deeds.last()?.date is not none
-  // `dated` is in order, has every uncancelled deed that has a date, and ends with one.
-  claim every i in 0..@dated.size {
-    every j in i + 1..@dated.size { @dated[i] < @dated[j] }
-  }
-  claim every number in @dated {
-    1 <= number <= @deeds.size and @deeds[number - 1].date is not none
-  }
-  claim every number in 1..=@deeds.size { @date_of(number) is none or @dated.has(number) }
-  claim if @dated.last() is some(number) { not @cancellations.has(number) }
+  // `dated` has just the uncancelled deeds that have dates.
+  claim @dated.is_valid()
+  claim every number: Int { @dated.has(number) == (@date_of(number) is not none) }
 
 // The date of the deed with this number, unless it's cancelled.
 spec fn Book.date_of(self, number: Int) -> Date? {
@@ -193,7 +187,7 @@ pub fn Book.standing_date(self, number: Int) -> Date? {
 
 // Returns the number and date of the last uncancelled deed that has a date.
 fn Book.latest(self) -> (Int, Date)? {
-  number = try @dated.last()
+  number = (try @dated.last()).key
   (number, @deeds[number - 1].date else panic("a dated deed has a date"))
 }
 
@@ -245,7 +239,7 @@ pub fn Book.add(edit self, take deed: Deed) -> Bool {
   if @last_position().next(pages, @volume_pages) != deed.position { return false }
   if @date_fault(deed.date) is not none { return false }
 
-  if deed.date is not none { @dated.push(deed.position.number) }
+  if deed.date is not none { _ = @dated.put(deed.position.number, ()) }
   @deeds.push(deed)
   true
 }
@@ -260,7 +254,7 @@ pub fn Book.cancel(edit self, number: Int, reason: Str) {
   claim @volume_pages == old @volume_pages and @deeds == old @deeds and @closings == old @closings
 
   @cancellations[number] = reason
-  while @dated.last() is some(last) and @cancellations.has(last) { _ = @dated.pop() }
+  _ = @dated.remove(number)
 }
 
 // Closes the book for the year if it can be, and returns whether it was.
