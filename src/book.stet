@@ -16,6 +16,9 @@ pub fn Deed.id(self) -> DeedId {
   DeedId { book: @book, number: @position.number }
 }
 
+// What's written under a deed, with the reason for it.
+pub type Mark = cancelled(Text)
+
 // `first` and `last` are the numbers of the deeds that it covers.
 pub data Closing { year: Year, first: Int, last: Int }
 
@@ -25,7 +28,8 @@ pub type DateFault = needs_date | closed(Year) | later_deed(number: Int, Date) |
 pub type Book {
   pub readonly volume_pages: Pages,
   pub readonly deeds: List<Deed> = [],
-  pub readonly cancellations: Map<Int, Text> = Map(),  // the reason, by the deed's number
+  // By the deed's number. None is ever removed, so each Set has them in the order they were made.
+  pub readonly marks: Map<Int, Set<Mark>> = Map(),
   pub readonly closings: List<Closing> = [],
   // The numbers of the uncancelled deeds with dates, so that no search goes through cancelled ones.
   dated: SortedMap<Int, ()> = SortedMap.new(),
@@ -47,8 +51,8 @@ pub type Book {
   claim every i in 0..@deeds.size {
     every j in i + 1..@deeds.size { ends_before(@deeds[i].position, @deeds[j].position) }
   }
-  // No deed is cancelled before it's entered.
-  claim every number, _ in @cancellations { 1 <= number <= @deeds.size }
+  // No deed is marked before it's entered.
+  claim every number, _ in @marks { 1 <= number <= @deeds.size }
   // The dates of the uncancelled deeds never go backwards as the numbers rise.
   claim every low in 1..=@deeds.size {
     every high in low..=@deeds.size {
@@ -100,9 +104,13 @@ pub type Book {
   claim @dated.is_valid()
   claim every number: Int { @dated.has(number) == (@date_of(number) is not none) }
 
+pub spec fn Book.history(self, number: Int) -> [Mark] {
+  if @marks.get(number) is some(marks) { marks.keys() } else { [] }
+}
+
 // The date of the deed with this number, unless it's cancelled.
 spec fn Book.date_of(self, number: Int) -> Date? {
-  if 1 <= number <= @deeds.size and not @cancellations.has(number) {
+  if 1 <= number <= @deeds.size and not @is_cancelled(number) {
     @deeds[number - 1].date
   } else {
     none
@@ -178,11 +186,25 @@ pub fn Book.deed(self, number: Int) -> read Deed? {
   if 1 <= number <= @deeds.size { @deeds[number - 1] } else { none }
 }
 
+pub fn Book.has_mark(self, number: Int, mark: Mark) -> Bool {
+  claim result == @history(number).has(mark)
+
+  @marks.get(number) is some(marks) and marks.has(mark)
+}
+
+pub fn Book.is_cancelled(self, number: Int) -> Bool {
+  claim result == (@history(number).last() is some(:cancelled(_)))
+
+  @marks.get(number) is some(marks)
+    and not marks.is_empty()
+    and marks.key_at(marks.size - 1) is :cancelled(_)
+}
+
 // Returns none if the deed is missing, undated or cancelled.
 pub fn Book.standing_date(self, number: Int) -> Date? {
   claim result == @date_of(number)
 
-  if @cancellations.has(number) { none } else { (try @deed(number)).date }
+  if @is_cancelled(number) { none } else { (try @deed(number)).date }
 }
 
 // Returns the number and date of the last uncancelled deed that has a date.
@@ -229,7 +251,7 @@ pub fn Book.add(edit self, take deed: Deed) -> Bool {
       and follows((old self).last_position(), old deed.position, @volume_pages)
       and (old self).takes_date(old deed.date))
   claim @deeds == if result { old @deeds + [old deed] } else { old @deeds }
-  claim @volume_pages == old @volume_pages and identical(@cancellations, old @cancellations)
+  claim @volume_pages == old @volume_pages and identical(@marks, old @marks)
   claim @closings == old @closings
 
   Position { first_page, last_page, .. } = deed.position
@@ -245,15 +267,15 @@ pub fn Book.add(edit self, take deed: Deed) -> Bool {
 }
 
 pub fn Book.cancel(edit self, number: Int, reason: Str) {
-  proved require 1 <= number <= @deeds.size and not @cancellations.has(number)
-  claim @cancellations.get(number) is some(saved) and saved == reason
+  proved require 1 <= number <= @deeds.size and not @has_mark(number, :cancelled(reason))
+  claim @history(number) == (old self).history(number) + [Mark.cancelled(reason)]
   claim every other: Int {
-    other == number or @cancellations.get(other) == (old @cancellations).get(other)
+    other == number or @history(other) == (old self).history(other)
   }
 
   claim @volume_pages == old @volume_pages and @deeds == old @deeds and @closings == old @closings
 
-  @cancellations[number] = reason
+  @marks.get_or_insert(number, Set()).put(:cancelled(reason))
   _ = @dated.remove(number)
 }
 
@@ -266,7 +288,7 @@ pub fn Book.close(edit self, year: Year) -> Bool {
   }
 
   claim @volume_pages == old @volume_pages and @deeds == old @deeds
-  claim identical(@cancellations, old @cancellations)
+  claim identical(@marks, old @marks)
 
   @closings.push(@next_closing(year) else return false)
   true

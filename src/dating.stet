@@ -36,7 +36,7 @@ spec fn cited_deed(phrase: DraftPhrase, outcomes: Outcomes) -> DeedId? {
 
 spec fn is_later(register: Register, id: DeedId, date: Date?) -> Bool {
   register.deed(id) is some(deed)
-    and register.cancellation(id) is none
+    and not register.is_cancelled(id)
     and deed.date is some(its)
     and date is some(day)
     and its > day

@@ -80,8 +80,7 @@ pub fn decide(
       :cancel(cancellation) => succeeds
         and result.is_refusal
           == (register.deed(cancellation.deed) is none
-            or (register.cancellation(cancellation.deed) is some(reason)
-              and reason != cancellation.reason))
+            or (register.is_cancelled(cancellation.deed) and not is_done(request, register)))
       :close(end) => succeeds
         and result.is_refusal
           != (register.books.get(end.book) is some(book)
@@ -135,7 +134,7 @@ spec fn carries_out(entry: Entry?, request: Request, register: Register) -> Bool
 spec fn is_done(request: Request, register: Register) -> Bool {
   match request {
     :book(new_book) => register.books.has(new_book.name)
-    :cancel(cancellation) => register.cancellation(cancellation.deed) is not none
+    :cancel(cancellation) => register.has_mark(cancellation.deed, :cancelled(cancellation.reason))
     :close(end) => register.books.get(end.book) is some(book) and book.is_closed(end.year)
     :commit(name, _) => register.commits.has(name)
   }
@@ -162,17 +161,17 @@ fn open_book(new_book: NewBook, register: Register) -> Decision {
 }
 
 fn cancel(cancellation: Cancellation, register: Register) -> Decision {
-  name = display.deed_id(cancellation.deed)
-  if register.deed(cancellation.deed) is none { fail Refused { reason: "{name} doesn't exist" } }
+  Cancellation { deed, reason } = cancellation
+  name = display.deed_id(deed)
+  if register.deed(deed) is none { fail Refused { reason: "{name} doesn't exist" } }
 
   answer = "{name} is cancelled"
-  earlier = register.cancellation(cancellation.deed)
-    else return Decision { entry: Entry.cancel(cancellation), answer }
-  if earlier != cancellation.reason {
+  if register.has_mark(deed, :cancelled(reason)) { return Decision { entry: none, answer } }
+  if register.is_cancelled(deed) {
     fail Refused { reason: "{name} is already cancelled, for another reason" }
   }
 
-  Decision { entry: none, answer }
+  Decision { entry: Entry.cancel(cancellation), answer }
 }
 
 fn close(end: YearEnd, register: Register) -> Decision {

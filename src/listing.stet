@@ -2,7 +2,7 @@
 // to the end of the last volume if that's closed.
 import io
 import printf
-import ./book { Book, Closing, Deed }
+import ./book { Book, Closing, Deed, Mark }
 import ./display
 import ./register { Register }
 
@@ -25,8 +25,8 @@ pub fn write_book(
     pages = display.page_span(at.first_page, at.last_page)
     dated = if deed.date is some(date) { "{date}, " } else { "" }
     add("  No. {at.number}, {dated}{pages}: {wording(register, deed)}\n")
-    if book.cancellations.get(at.number) is some(reason) {
-      add("    CANCELLED: {printf.replace_control_chars(reason)}\n")
+    if book.marks.get(at.number) is some(marks) {
+      for mark in marks { add(mark_line(mark)) }
     }
 
     closing = closing_after.get(at.number)
@@ -37,6 +37,12 @@ pub fn write_book(
     if ends_volume and at.last_page < book.volume_pages {
       add("  Left blank: {display.page_span(at.last_page + 1, book.volume_pages)}\n")
     }
+  }
+}
+
+fn mark_line(mark: Mark) -> Text {
+  match mark {
+    :cancelled(reason) => "    CANCELLED: {printf.replace_control_chars(reason)}\n"
   }
 }
 

@@ -1,6 +1,6 @@
 // All that the office has committed. It changes only by entries, which are what the journal saves.
 import json { Json }
-import ./book { Book, Deed, DeedId }
+import ./book { Book, Deed, DeedId, Mark }
 import ./calendar { Date, Year }
 import ./position { Pages, Position, follows, is_within_volume }
 
@@ -47,11 +47,9 @@ pub type Register {
   claim every method { keeps_deeds((old self).books, @books) }
   // A closing is final.
   claim every method { keeps_closings((old self).books, @books) }
-  // So is a cancellation.
+  // So is each mark under a deed, and its place among the others.
   claim every method {
-    every id: DeedId {
-      if (old self).cancellation(id) is some(reason) { @cancellation(id) == reason }
-    }
+    every id: DeedId { begins_with(@history(id), (old self).history(id)) }
   }
   // So is a commit.
   claim every method {
@@ -79,6 +77,10 @@ spec fn keeps_closings(before: Map<Text, Book>, after: Map<Text, Book>) -> Bool 
   }
 }
 
+pub spec fn begins_with(marks: [Mark], first: [Mark]) -> Bool {
+  marks.size >= first.size and marks[..first.size] == first
+}
+
 // Each book has gained the deeds that are for it, in their order, and no others.
 pub spec fn gains(before: Map<Text, Book>, deeds: [Deed], after: Map<Text, Book>) -> Bool {
   every name: Text {
@@ -86,7 +88,7 @@ pub spec fn gains(before: Map<Text, Book>, deeds: [Deed], after: Map<Text, Book>
       after.get(name) is some(now)
         and now.volume_pages == was.volume_pages
         and now.deeds == was.deeds + deeds.filter(deed => deed.book == name)
-        and identical(now.cancellations, was.cancellations)
+        and identical(now.marks, was.marks)
         and now.closings == was.closings
     } else {
       not after.has(name)
@@ -102,7 +104,7 @@ spec fn adds_key<K: Key, V>(before: Map<K, V>, key: K, after: Map<K, V>) -> Bool
 }
 
 // Both have the book with this name, with the same size and deeds. Every other book is as it was.
-spec fn marks_only(before: Map<Text, Book>, name: Str, after: Map<Text, Book>) -> Bool {
+spec fn annotates_only(before: Map<Text, Book>, name: Str, after: Map<Text, Book>) -> Bool {
   before.get(name) is some(was)
     and after.get(name) is some(now)
     and now.volume_pages == was.volume_pages
@@ -110,6 +112,15 @@ spec fn marks_only(before: Map<Text, Book>, name: Str, after: Map<Text, Book>) -
     and every other: Text {
       other == name or identical(after.get(other), before.get(other))
     }
+}
+
+// The deed has the mark below its earlier ones, and nothing else has changed.
+spec fn adds_mark(before: Register, id: DeedId, mark: Mark, after: Register) -> Bool {
+  annotates_only(before.books, id.book, after.books)
+    and after.books[id.book].closings == before.books[id.book].closings
+    and after.history(id) == before.history(id) + [mark]
+    and every other: DeedId { other == id or after.history(other) == before.history(other) }
+    and identical(after, Register { ..before, books: after.books })
 }
 
 pub fn Register.new() -> Register { Register {} }
@@ -126,9 +137,16 @@ pub fn Register.deed(self, id: DeedId) -> read Deed? {
   (try @books.get(id.book)).deed(id.number)
 }
 
-// Returns why the deed was cancelled, if it was.
-pub fn Register.cancellation(self, id: DeedId) -> read Text? {
-  (try @books.get(id.book)).cancellations.get(id.number)
+pub spec fn Register.history(self, id: DeedId) -> [Mark] {
+  if @books.get(id.book) is some(book) { book.history(id.number) } else { [] }
+}
+
+pub fn Register.has_mark(self, id: DeedId, mark: Mark) -> Bool {
+  @books.get(id.book) is some(book) and book.has_mark(id.number, mark)
+}
+
+pub fn Register.is_cancelled(self, id: DeedId) -> Bool {
+  @books.get(id.book) is some(book) and book.is_cancelled(id.number)
 }
 
 // Returns none if the deed is missing, undated or cancelled.
@@ -154,8 +172,9 @@ pub spec fn Register.accepts(self, entry: Entry) -> Bool {
       and come_next(@books, commit.deeds)
       and @knows_citations(commit.deeds)
       and @takes_dates(commit.deeds)
-    :cancel(cancellation) =>
-      @deed(cancellation.deed) is not none and @cancellation(cancellation.deed) is none
+    :cancel(cancellation) => @deed(cancellation.deed) is not none
+      and not @is_cancelled(cancellation.deed)
+      and not @has_mark(cancellation.deed, :cancelled(cancellation.reason))
     :refusal(refusal) => not @refusals.has(refusal.fingerprint)
     :close(end) => @books.get(end.book) is some(book)
       and book.has_deed_of(end.year)
@@ -223,21 +242,15 @@ pub fn Register.apply(edit self, entry: Entry) {
 
   // A cancellation marks only the deed that it names.
   claim if succeeds and entry is :cancel(cancellation) {
-    marks_only(old @books, cancellation.deed.book, @books)
-      and @books[cancellation.deed.book].closings == (old @books)[cancellation.deed.book].closings
-      and @cancellation(cancellation.deed) == cancellation.reason
-      and every id: DeedId {
-        id == cancellation.deed or @cancellation(id) == (old self).cancellation(id)
-      }
-      and identical(self, Register { ..old self, books: @books })
+    adds_mark(old self, cancellation.deed, :cancelled(cancellation.reason), self)
   }
 
   // A closing adds its book's next closing, and nothing else changes.
   claim if succeeds and entry is :close(end) {
-    marks_only(old @books, end.book, @books)
+    annotates_only(old @books, end.book, @books)
       and (old @books)[end.book].next_closing(end.year) is some(closing)
       and @books[end.book].closings == (old @books)[end.book].closings + [closing]
-      and identical(@books[end.book].cancellations, (old @books)[end.book].cancellations)
+      and identical(@books[end.book].marks, (old @books)[end.book].marks)
       and identical(self, Register { ..old self, books: @books })
   }
 
@@ -298,7 +311,10 @@ fn Register.cancel(edit self, cancellation: Cancellation) {
   number = cancellation.deed.number
   edit book = @books.get(cancellation.deed.book) else fail Misfit.unknown_deed
   if book.deed(number) is none { fail Misfit.unknown_deed }
-  if book.cancellations.has(number) { fail Misfit.repeated_cancellation }
+  if book.is_cancelled(number) or book.has_mark(number, :cancelled(cancellation.reason)) {
+    fail Misfit.repeated_cancellation
+  }
+
   book.cancel(number, cancellation.reason)
 }
 

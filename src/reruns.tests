@@ -148,7 +148,7 @@ test "all runs of a script get the same answers" (lines: List<Line>, events: Lis
   register = opened.register
   deeds_told = told.sum(answer => answer.count(" (vol. "))
   expect register.books.values().sum(book => book.deeds.size) == deeds_told + rival_deeds
-  expect register.books.values().sum(book => book.cancellations.size)
+  expect register.books.values().sum(book => book.marks.values().sum(marks => marks.size))
     == Set.of(told.filter(answer => answer.ends_with(" is cancelled"))).size
   expect register.books.values().sum(book => book.closings.size)
     == Set.of((told + rivals_told).filter(answer => answer.contains(", No"))).size
