@@ -17,13 +17,19 @@ pub fn Deed.id(self) -> DeedId {
 }
 
 // What's written under a deed, with the reason for it.
-pub type Mark = cancelled(Text)
+pub type Mark = cancelled(Text) | restored(Text)
 
 // `first` and `last` are the numbers of the deeds that it covers.
 pub data Closing { year: Year, first: Int, last: Int }
 
 // Why a new deed can't have its date, or can't do without one.
 pub type DateFault = needs_date | closed(Year) | later_deed(number: Int, Date) | unclosed(Year)
+
+// Why a cancelled deed's date can't count again. A `number` and a date are another deed's.
+pub type RestoreFault =
+  | out_of_order(number: Int, Date)
+  | bound_with(Year)
+  | mixed_years(number: Int, Date)
 
 pub type Book {
   pub readonly volume_pages: Pages,
@@ -154,6 +160,23 @@ spec fn Book.has_fault(self, date: Date?, fault: DateFault) -> Bool {
   }
 }
 
+// With this deed in force, no date would go backwards, and no two years would be bound together.
+pub spec fn Book.takes_back(self, number: Int) -> Bool {
+  day = @deed(number)?.date else return true
+  every closing in @closings {
+    (closing.first <= number <= closing.last) == (closing.year == day.year)
+  }
+    and every other in 1..=@deeds.size {
+      if @date_of(other) is some(date) {
+        if other < number { @may_precede(date, day) } else { @may_precede(day, date) }
+      }
+    }
+}
+
+spec fn Book.may_precede(self, earlier: Date, later: Date) -> Bool {
+  earlier <= later and (earlier.year == later.year or @is_closed(earlier.year))
+}
+
 spec fn position_before(deeds: [Deed], index: Int) -> Position {
   if 1 <= index <= deeds.size { deeds[index - 1].position } else { position.start }
 }
@@ -208,8 +231,19 @@ pub fn Book.standing_date(self, number: Int) -> Date? {
 }
 
 // Returns the number and date of the last uncancelled deed that has a date.
-fn Book.latest(self) -> (Int, Date)? {
-  number = (try @dated.last()).key
+fn Book.latest(self) -> (Int, Date)? { @with_date((try @dated.last()).key) }
+
+// Returns the nearest such deed before this number.
+fn Book.dated_before(self, number: Int) -> (Int, Date)? {
+  @with_date((try @dated.iter().less_than(number).descending().first()).key)
+}
+
+// Returns the nearest such deed after this number.
+fn Book.dated_after(self, number: Int) -> (Int, Date)? {
+  @with_date((try @dated.iter().greater_than(number).first()).key)
+}
+
+fn Book.with_date(self, number: Int) -> (Int, Date) {
   (number, @deeds[number - 1].date else panic("a dated deed has a date"))
 }
 
@@ -241,6 +275,28 @@ pub fn Book.date_fault(self, date: Date?) -> DateFault? {
   (number, latest) = try @latest()
   if latest > day { return :later_deed(number, latest) }
   if latest.year < day.year and @closing(latest.year) is none { return :unclosed(latest.year) }
+  none
+}
+
+pub fn Book.restore_fault(self, number: Int) -> RestoreFault? {
+  claim (result is none) == @takes_back(number)
+
+  day = try @deed(number)?.date
+  if @dated_before(number) is some((other, date)) and date > day {
+    return :out_of_order(other, date)
+  }
+
+  if @dated_after(number) is some((other, date)) and date < day {
+    return :out_of_order(other, date)
+  }
+
+  if @closings.first_where(closing => number <= closing.last) is some(covering) {
+    return if covering.year == day.year { none } else { :bound_with(covering.year) }
+  }
+
+  // The next closing will cover this deed, and every other that isn't bound yet.
+  (last, latest) = try @latest()
+  if latest.year != day.year and @closing(latest.year) is none { return :mixed_years(last, latest) }
   none
 }
 
@@ -277,6 +333,20 @@ pub fn Book.cancel(edit self, number: Int, reason: Str) {
 
   @marks.get_or_insert(number, Set()).put(:cancelled(reason))
   _ = @dated.remove(number)
+}
+
+pub fn Book.restore(edit self, number: Int, reason: Str) {
+  proved require 1 <= number <= @deeds.size and not @has_mark(number, :restored(reason))
+  proved require @takes_back(number)
+  claim @history(number) == (old self).history(number) + [Mark.restored(reason)]
+  claim every other: Int {
+    other == number or @history(other) == (old self).history(other)
+  }
+
+  claim @volume_pages == old @volume_pages and @deeds == old @deeds and @closings == old @closings
+
+  @marks.get_or_insert(number, Set()).put(:restored(reason))
+  if @deeds[number - 1].date is not none { _ = @dated.put(number, ()) }
 }
 
 // Closes the book for the year if it can be, and returns whether it was.

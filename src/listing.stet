@@ -43,6 +43,7 @@ pub fn write_book(
 fn mark_line(mark: Mark) -> Text {
   match mark {
     :cancelled(reason) => "    CANCELLED: {printf.replace_control_chars(reason)}\n"
+    :restored(reason) => "    RESTORED: {printf.replace_control_chars(reason)}\n"
   }
 }
 

@@ -10,12 +10,14 @@ pub type Entry =
   | cancel(Cancellation)
   | refusal(Refusal)
   | close(YearEnd)
+  | restore(Restoration)
 
 pub Entry is Json { is_saved = true }
 
 pub data NewBook { name: Text, volume_pages: Pages }
 pub data Commit { transaction: Text, deeds: List<Deed> }
 pub data Cancellation { deed: DeedId, reason: Text }
+pub data Restoration { deed: DeedId, reason: Text }
 pub data YearEnd { book: Text, year: Year }
 
 // `fingerprint` identifies one statement of one script.
@@ -32,6 +34,7 @@ pub table Misfit        | message: Str {
   repeated_cancellation | "cancels a deed again"
   repeated_refusal      | "refuses a statement again"
   unclosable_year       | "closes a year that can't be closed"
+  unrestorable_deed     | "restores a deed that can't be restored"
 }
 
 pub type Register {
@@ -158,6 +161,10 @@ pub spec fn Register.takes_date(self, name: Str, date: Date?) -> Bool {
   @books.get(name) is some(book) and book.takes_date(date)
 }
 
+pub spec fn Register.can_restore(self, id: DeedId) -> Bool {
+  @books.get(id.book) is some(book) and book.is_cancelled(id.number) and book.takes_back(id.number)
+}
+
 pub spec fn Register.has_deeds_of(self, earlier: Register) -> Bool {
   every id: DeedId { earlier.deed(id) is none or @deed(id) == earlier.deed(id) }
 }
@@ -179,6 +186,8 @@ pub spec fn Register.accepts(self, entry: Entry) -> Bool {
     :close(end) => @books.get(end.book) is some(book)
       and book.has_deed_of(end.year)
       and not book.is_closed(end.year)
+    :restore(restoration) => @can_restore(restoration.deed)
+      and not @has_mark(restoration.deed, :restored(restoration.reason))
   }
 }
 
@@ -245,6 +254,11 @@ pub fn Register.apply(edit self, entry: Entry) {
     adds_mark(old self, cancellation.deed, :cancelled(cancellation.reason), self)
   }
 
+  // So does a restoration.
+  claim if succeeds and entry is :restore(restoration) {
+    adds_mark(old self, restoration.deed, :restored(restoration.reason), self)
+  }
+
   // A closing adds its book's next closing, and nothing else changes.
   claim if succeeds and entry is :close(end) {
     annotates_only(old @books, end.book, @books)
@@ -267,6 +281,7 @@ pub fn Register.apply(edit self, entry: Entry) {
     :cancel(cancellation) => @cancel(cancellation)
     :refusal(refusal) => @add_refusal(refusal)
     :close(end) => @close(end)
+    :restore(restoration) => @restore(restoration)
   }
 }
 
@@ -316,6 +331,18 @@ fn Register.cancel(edit self, cancellation: Cancellation) {
   }
 
   book.cancel(number, cancellation.reason)
+}
+
+fn Register.restore(edit self, restoration: Restoration) {
+  number = restoration.deed.number
+  edit book = @books.get(restoration.deed.book) else fail Misfit.unrestorable_deed
+  if not book.is_cancelled(number)
+      or book.has_mark(number, :restored(restoration.reason))
+      or book.restore_fault(number) is not none {
+    fail Misfit.unrestorable_deed
+  }
+
+  book.restore(number, restoration.reason)
 }
 
 fn Register.add_refusal(edit self, refusal: Refusal) {

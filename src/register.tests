@@ -86,3 +86,38 @@ test "only a year that has a deed can be closed, only once, and its volume takes
   expect register.apply(close) fails Misfit.unclosable_year
   expect register.apply(commit_of([sale_dated(2, "2027-01-04")])) fails Misfit.out_of_place
 }
+
+fn cancel_of(number: Int, reason: Str) -> Entry {
+  :cancel(Cancellation { deed: DeedId { book: "sales", number }, reason })
+}
+
+fn restore_of(number: Int, reason: Str) -> Entry {
+  :restore(Restoration { deed: DeedId { book: "sales", number }, reason })
+}
+
+test "cancellations and restorations take turns, and neither uses a reason twice" {
+  var register = with_sales()
+  expect register.apply(restore_of(1, "Sound")) fails Misfit.unrestorable_deed
+
+  register.apply(commit_of([deed_citing("sales", 1, 1)]))
+  expect register.apply(restore_of(1, "Sound")) fails Misfit.unrestorable_deed
+
+  register.apply(cancel_of(1, "Void"))
+  expect register.apply(cancel_of(1, "Lost")) fails Misfit.repeated_cancellation
+
+  register.apply(restore_of(1, "Sound"))
+  expect register.apply(restore_of(1, "Found")) fails Misfit.unrestorable_deed
+  expect register.apply(cancel_of(1, "Void")) fails Misfit.repeated_cancellation
+
+  register.apply(cancel_of(1, "Lost"))
+  expect register.apply(restore_of(1, "Sound")) fails Misfit.unrestorable_deed
+  register.apply(restore_of(1, "Found"))
+}
+
+test "an entry can't restore a deed whose date would go backwards" {
+  var register = with_sales()
+  register.apply(:commit(Commit { transaction: "oak", deeds: [sale_dated(1, "2026-03-05")] }))
+  register.apply(cancel_of(1, "Void"))
+  register.apply(commit_of([sale_dated(2, "2026-03-04")]))
+  expect register.apply(restore_of(1, "Sound")) fails Misfit.unrestorable_deed
+}
