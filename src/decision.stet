@@ -1,18 +1,19 @@
 // Decides the statements that depend on the register. It saves nothing itself.
 part proofs/reruns
 
-import ./book { DeedId }
+import ./book { DeedId, RestoreFault }
 import ./calendar { Date }
 import ./dating { BadDate }
 import ./display
 import ./numbering { BadDraft }
-import ./register { Cancellation, Entry, NewBook, Refusal, Register, YearEnd }
+import ./register { Cancellation, Entry, NewBook, Refusal, Register, Restoration, YearEnd }
 import ./session { NameTaken, Receipt, Session }
 import ./transaction { Placeholder }
 
 pub type Request =
   | book(NewBook)
   | cancel(Cancellation)
+  | restore(Restoration)
   | close(YearEnd)
   | commit(transaction: Text, Date?)
 
@@ -69,8 +70,9 @@ pub fn decide(
   }
 
   // A book is refused only for another size, a cancellation for a missing deed or another reason,
-  // a new closing for a year with no uncancelled deed, and a new commit for an unsound draft or a
-  // date that doesn't suit it.
+  // a new restoration for a deed that isn't cancelled or whose date no longer fits, a new closing
+  // for a year with no uncancelled deed, and a new commit for an unsound draft or a date that
+  // doesn't suit it.
   claim if not register.refusals.has(fingerprint) {
     match request {
       :book(new_book) => succeeds
@@ -81,6 +83,9 @@ pub fn decide(
         and result.is_refusal
           == (register.deed(cancellation.deed) is none
             or (register.is_cancelled(cancellation.deed) and not is_done(request, register)))
+      :restore(restoration) => succeeds
+        and result.is_refusal
+          != (is_done(request, register) or register.can_restore(restoration.deed))
       :close(end) => succeeds
         and result.is_refusal
           != (register.books.get(end.book) is some(book)
@@ -124,6 +129,7 @@ spec fn carries_out(entry: Entry?, request: Request, register: Register) -> Bool
   match request {
     :book(asked) => entry is some(:book(saved)) and saved == asked
     :cancel(asked) => entry is some(:cancel(saved)) and saved == asked
+    :restore(asked) => entry is some(:restore(saved)) and saved == asked
     :close(asked) => entry is some(:close(saved)) and saved == asked
     :commit(name, date) => entry is some(:commit(saved))
       and saved.transaction == name
@@ -135,6 +141,7 @@ spec fn is_done(request: Request, register: Register) -> Bool {
   match request {
     :book(new_book) => register.books.has(new_book.name)
     :cancel(cancellation) => register.has_mark(cancellation.deed, :cancelled(cancellation.reason))
+    :restore(restoration) => register.has_mark(restoration.deed, :restored(restoration.reason))
     :close(end) => register.books.get(end.book) is some(book) and book.is_closed(end.year)
     :commit(name, _) => register.commits.has(name)
   }
@@ -144,6 +151,7 @@ fn grant(request: Request, register: Register, edit session: Session) -> Decisio
   match request {
     :book(new_book) => open_book(new_book, register)
     :cancel(cancellation) => cancel(cancellation, register)
+    :restore(restoration) => restore(restoration, register)
     :close(end) => close(end, register)
     :commit(name, date) => commit(name, date, register, edit session)
   }
@@ -166,12 +174,41 @@ fn cancel(cancellation: Cancellation, register: Register) -> Decision {
   if register.deed(deed) is none { fail Refused { reason: "{name} doesn't exist" } }
 
   answer = "{name} is cancelled"
-  if register.has_mark(deed, :cancelled(reason)) { return Decision { entry: none, answer } }
+  if register.has_mark(deed, :cancelled(reason)) {
+    undone = "{name} was cancelled, and has since been restored"
+    return Decision {
+      entry: none,
+      answer: if register.is_cancelled(deed) { answer } else { undone },
+    }
+  }
+
   if register.is_cancelled(deed) {
     fail Refused { reason: "{name} is already cancelled, for another reason" }
   }
 
   Decision { entry: Entry.cancel(cancellation), answer }
+}
+
+fn restore(restoration: Restoration, register: Register) -> Decision {
+  Restoration { deed, reason } = restoration
+  name = display.deed_id(deed)
+  if register.deed(deed) is none { fail Refused { reason: "{name} doesn't exist" } }
+
+  answer = "{name} is restored"
+  if register.has_mark(deed, :restored(reason)) {
+    undone = "{name} was restored, and has since been cancelled"
+    return Decision {
+      entry: none,
+      answer: if register.is_cancelled(deed) { undone } else { answer },
+    }
+  }
+
+  if not register.is_cancelled(deed) { fail Refused { reason: "{name} isn't cancelled" } }
+  if register.books[deed.book].restore_fault(deed.number) is some(fault) {
+    fail Refused { reason: "{name} {explain_restore(deed.book, fault)}" }
+  }
+
+  Decision { entry: Entry.restore(restoration), answer }
 }
 
 fn close(end: YearEnd, register: Register) -> Decision {
@@ -226,9 +263,22 @@ fn explain_date(bad: BadDate) -> Text {
   match bad.fault {
     :needs_date => "{book} needs a date"
     :closed(year) => "{book} is closed for {year}"
-    :later_deed(number, date) => "{display.deed_id(DeedId { book, number })} is dated {date}"
+    :later_deed(number, date) => describe_date(book, number, date)
     :unclosed(year) => "{book} must be closed for {year} first"
   }
+}
+
+fn explain_restore(book: Str, fault: RestoreFault) -> Text {
+  match fault {
+    :out_of_order(number, date) => "would be out of date order: {describe_date(book, number, date)}"
+    :bound_with(year) => "is bound with {year}, and is dated in another year"
+    :mixed_years(number, date) =>
+      "would be bound with another year: {describe_date(book, number, date)}"
+  }
+}
+
+fn describe_date(book: Str, number: Int, date: Date) -> Text {
+  "{display.deed_id(DeedId { book, number })} is dated {date}"
 }
 
 fn why_unnumbered(cited: Placeholder, session: Session) -> Text {

@@ -22,6 +22,7 @@ pub fn Runner.run(edit self, line: [u8]) -> Text? {
   match try @script.read(line) {
     :book(new_book) => @settle(:book(new_book))
     :cancel(cancellation) => @settle(:cancel(cancellation))
+    :restore(restoration) => @settle(:restore(restoration))
     :close(end) => @settle(:close(end))
     :step(transaction, step) => @take_step(transaction, step)
   }

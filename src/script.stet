@@ -4,12 +4,13 @@ import sha256 { Sha256 }
 import ./book { DeedId }
 import ./calendar { Date }
 import ./position { Pages }
-import ./register { Cancellation, NewBook, YearEnd }
+import ./register { Cancellation, NewBook, Restoration, YearEnd }
 import ./transaction { Draft, DraftPhrase, Placeholder }
 
 pub type Statement =
   | book(NewBook)
   | cancel(Cancellation)
+  | restore(Restoration)
   | close(YearEnd)
   | step(transaction: Text, Step)
 
@@ -85,8 +86,11 @@ fn Words.statement(edit self) -> Statement {
   }
 
   if first == "cancel" {
-    deed = parse_deed_id(@next()) else fail BadSyntax { expected: "a deed, such as sales/1" }
-    return :cancel(Cancellation { deed, reason: @remainder("a reason") })
+    return :cancel(Cancellation { deed: @deed(), reason: @remainder("a reason") })
+  }
+
+  if first == "restore" {
+    return :restore(Restoration { deed: @deed(), reason: @remainder("a reason") })
   }
 
   if first == "close" {
@@ -98,7 +102,7 @@ fn Words.statement(edit self) -> Statement {
 
   transaction = first.strip_suffix(":") else ""
   if not is_name(transaction) {
-    fail BadSyntax { expected: "book, cancel, close, or a transaction's name and a colon" }
+    fail BadSyntax { expected: "book, cancel, close, restore, or a transaction's name and a colon" }
   }
 
   :step(transaction, @step(transaction))
@@ -122,6 +126,10 @@ fn Words.name(edit self, what: Str) -> Text {
   name = @next()
   if not is_name(name) { fail BadSyntax { expected: "the name of {what}" } }
   name
+}
+
+fn Words.deed(edit self) -> DeedId {
+  parse_deed_id(@next()) else fail BadSyntax { expected: "a deed, such as sales/1" }
 }
 
 fn Words.pages(edit self) -> Pages {

@@ -12,6 +12,9 @@ test "each statement is read" {
   expect parse("book sales 100") == :book(NewBook { name: "sales", volume_pages: 100 })
   expect parse("cancel sales/2 Not signed")
     == :cancel(Cancellation { deed: DeedId { book: "sales", number: 2 }, reason: "Not signed" })
+  expect parse("restore sales/2 Was signed")
+    == :restore(Restoration { deed: DeedId { book: "sales", number: 2 }, reason: "Was signed" })
+  expect parse("restore: begin") == :step("restore", :begin)
   expect parse("close sales 2026") == :close(YearEnd { book: "sales", year: 2026 })
   expect step_in("  elm:\tbegin ") == :begin
   expect step_in("elm: draft  Käufe 3  A  sale #4") == :draft(deed)
@@ -44,14 +47,16 @@ test "a mistyped citation is refused" {
 
 test "a mistake says what was expected" {
   (line, expected) = each(
-    ("begin", "book, cancel, close, or a transaction's name and a colon"),
-    (": begin", "book, cancel, close, or a transaction's name and a colon"),
+    ("begin", "book, cancel, close, restore, or a transaction's name and a colon"),
+    (": begin", "book, cancel, close, restore, or a transaction's name and a colon"),
     ("elm:", "begin, draft, revise, savepoint, rollback or commit"),
     ("elm: commit now", "a real date from the year 1000 on, written YYYY-MM-DD"),
     ("elm: commit 2026-03-02 now", "the end of the line"),
     ("elm: savepoint", "the name of a savepoint"),
     ("cancel elm#1 Void", "a deed, such as sales/1"),
     ("cancel sales/1 ", "a reason"),
+    ("restore elm#1 Sound", "a deed, such as sales/1"),
+    ("restore sales/1 ", "a reason"),
     ("close", "the name of a book"),
     ("close sales", "a year, from 1000 to 9999"),
     ("close sales 2026-12-31", "a year, from 1000 to 9999"),
