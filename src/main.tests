@@ -1209,3 +1209,25 @@ test "a reason is plain text, and can't write over the lines around it" with sce
       .ends_with("    CANCELLED: a\u{fffd}b\n    RESTORED: \{sales/1}\u{fffd}[A\n")
   })
 }
+
+test "a deed is restored only between the dates of its neighbours, or on one" with scenarios {
+  day = each(1..=5)
+  with_office(() => {
+    reasons = refusals([
+      deed_script("oak", "sales", "2026-03-02"),
+      "cancel sales/1 Void",
+      deed_script("elm", "sales", "2026-03-0{day}"),
+      "cancel sales/2 Void",
+      deed_script("ash", "sales", "2026-03-04"),
+      "restore sales/1 Sound",
+      "restore sales/2 Sound",
+    ])
+    if day == 1 {
+      expect reasons == ["sales/2 would be out of date order: sales/1 is dated 2026-03-02"]
+    } else if day == 5 {
+      expect reasons == ["sales/2 would be out of date order: sales/3 is dated 2026-03-04"]
+    } else {
+      expect reasons == []
+    }
+  })
+}

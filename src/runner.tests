@@ -37,8 +37,10 @@ type Action =
   | roll_back_to(Point)
   | roll_back
   | commit(Day?)
-  | cancel(Shelf, Small)
-  | cancel_recent(Shelf, Small)  // This counts back from the book's last deed.
+  | cancel(Shelf, Small, reason: Small)
+  | cancel_recent(Shelf, Small, reason: Small)  // This counts back from the book's last deed.
+  | restore(Shelf, Small, reason: Small)
+  | restore_cancelled(Shelf, choice: u8, reason: Small)  // This picks one that's cancelled.
   | close(Shelf, Year)
 
 fn year_of(date: Str) -> Int { date[..4].to_int() else panic("a date") }
@@ -53,6 +55,7 @@ data ModelDeed {
   cited: List<Text>,
   date: Text,
   is_cancelled: Bool = false,
+  marks: List<Text> = [],
   closes: Int? = none,
 }
 
@@ -159,6 +162,54 @@ fn Model.close(edit self, shelf: Shelf, year: Int) {
   }
 }
 
+// Returns the answer, or none if it's refused.
+fn Model.cancel(edit self, name: Str, reason: Str) -> Text? {
+  edit deed = @deeds[try @citable.get(name)]
+  mark = "    CANCELLED: {reason}"
+  if not deed.marks.has(mark) {
+    if deed.is_cancelled { return none }
+    deed.is_cancelled = true
+    deed.marks.push(mark)
+  }
+
+  if not deed.is_cancelled { return "{name} was cancelled, and has since been restored" }
+  "{name} is cancelled"
+}
+
+// Returns the answer, or none if it's refused.
+fn Model.restore(edit self, name: Str, reason: Str) -> Text? {
+  index = try @citable.get(name)
+  mark = "    RESTORED: {reason}"
+  if not @deeds[index].marks.has(mark) {
+    if not @deeds[index].is_cancelled { return none }
+    var tried = copy @deeds
+    tried[index].is_cancelled = false
+    tried[index].marks.push(mark)
+    if not is_well_kept(tried.filter(deed => deed.shelf == tried[index].shelf)) { return none }
+    @deeds = tried
+  }
+
+  if @deeds[index].is_cancelled { return "{name} was restored, and has since been cancelled" }
+  "{name} is restored"
+}
+
+// The book's dates are in order, and it has one year between any two closings.
+fn is_well_kept(deeds: [ModelDeed]) -> Bool {
+  var dates = List<Text>(), years = Set<Int>()
+  for deed in deeds {
+    if not deed.is_cancelled and not deed.date.is_empty() {
+      dates.push(deed.date)
+      years.add(year_of(deed.date))
+    }
+
+    if deed.closes is some(year) { years.add(year) }
+    if years.size > 1 { return false }
+    if deed.closes is not none { years.clear() }
+  }
+
+  dates.is_sorted()
+}
+
 fn Model.commit(edit self, draft: ModelDraft, date: Str) {
   index = @deeds.size
   @deeds.push(ModelDeed { shelf: draft.shelf, pages: draft.pages, cited: draft.cited, date })
@@ -180,7 +231,7 @@ fn Model.listing(self, shelf: Shelf) -> List<Text> {
     citations = deed.cited.map(cited => " {@citation(cited)}").join("")
     dated = if deed.date.is_empty() { "" } else { " {deed.date}," }
     lines.push("  No. {number},{dated} {span(first, last)}: Deed{citations}")
-    if deed.is_cancelled { lines.push("    CANCELLED: Void") }
+    lines.extend(deed.marks)
     (open_volume, used) = (volume, last)
     if deed.closes is some(year) and @closing(shelf, year) is some(closing) {
       lines.push("  Closed for {closing}")
@@ -243,13 +294,17 @@ fn add_draft(edit runner: Runner, edit desk: Desk, draft: ModelDraft) {
   desk.drafts.push(draft)
 }
 
-fn cancel(edit runner: Runner, edit model: Model, deed: Str) {
-  if model.citable.get(deed) is some(index) {
-    _ = runner.say("cancel {deed} Void")
-    model.deeds[index].is_cancelled = true
-  } else {
-    expect runner.say("cancel {deed} Void") fails Refused { .. }
-  }
+// Returns none for a refusal.
+fn Runner.ask(edit self, line: Str) -> Text? {
+  @run(line) catch Refused(_) { none }
+}
+
+fn cancel(edit runner: Runner, edit model: Model, deed: Str, reason: Int) {
+  expect runner.ask("cancel {deed} Reason {reason}") == model.cancel(deed, "Reason {reason}")
+}
+
+fn restore(edit runner: Runner, edit model: Model, deed: Str, reason: Int) {
+  expect runner.ask("restore {deed} Reason {reason}") == model.restore(deed, "Reason {reason}")
 }
 
 fn compare_with_model(take actions: List<(Clerk, Action)>, uses_dates: Bool) {
@@ -329,10 +384,22 @@ fn compare_with_model(take actions: List<(Clerk, Action)>, uses_dates: Bool) {
           expect runner.say(line) fails Refused { .. }
         }
       }
-      :cancel(shelf, number) => cancel(edit runner, edit model, "{shelf.name}/{number}")
-      :cancel_recent(shelf, back) => {
+      :cancel(shelf, number, reason) =>
+        cancel(edit runner, edit model, "{shelf.name}/{number}", reason)
+      :cancel_recent(shelf, back, reason) => {
         number = model.deeds.count(deed => deed.shelf == shelf) + 1 - back
-        if number >= 1 { cancel(edit runner, edit model, "{shelf.name}/{number}") }
+        if number >= 1 {
+          cancel(edit runner, edit model, "{shelf.name}/{number}", reason)
+        }
+      }
+      :restore(shelf, number, reason) =>
+        restore(edit runner, edit model, "{shelf.name}/{number}", reason)
+      :restore_cancelled(shelf, choice, reason) => {
+        deeds = model.deeds.filter(deed => deed.shelf == shelf)
+        numbers = List.filled_by(deeds.size, i => i + 1).filter(n => deeds[n - 1].is_cancelled)
+        if not numbers.is_empty() {
+          restore(edit runner, edit model, "{shelf.name}/{numbers[choice % numbers.size]}", reason)
+        }
       }
     }
 
@@ -365,13 +432,38 @@ test "the engine agrees with the model over several years" (seed: u64) {
     day = Day.all[(step / 6 + rng.below(4) - 2).clamp(0, Day.all.size - 1)]
     errand: List<Action> = match rng.below(8) {
       0 => [:close(shelf, year_of(day.text))]
-      1 => [:cancel_recent(shelf, small), :cancel_recent(shelf, 1)]
+      1 => [:cancel_recent(shelf, small, 1), :cancel_recent(shelf, 1, 1)]
       2 => [:commit(none), :roll_back]
       3 | 4 => [:draft_citing(shelf, small), :commit(day), :roll_back]
       else => [:draft_plain(shelf, small), :commit(day)]
     }
 
     for action in errand { actions.push((clerk, action)) }
+  }
+
+  compare_with_model(actions, uses_dates: true)
+}
+
+// Most deeds are soon cancelled, so one book collects dates that clash, and closings over them.
+test "the engine agrees with the model on which deeds can be restored" (seed: u64) {
+  var rng = random.new(seed), actions = List<(Clerk, Action)>()
+  for _ in 0..30 {
+    reason = 1 + rng.below(3)
+    day = Day.all[rng.below(Day.all.size)]
+    errand: List<Action> = match rng.below(8) {
+      0 => [:close(:sales, year_of(day.text))]
+      1 => [:cancel_recent(:sales, 1 + rng.below(3), reason)]
+      2 => [:draft_plain(:sales, 1), :commit(day), :roll_back]
+      3 | 4 | 5 => [
+        :draft_plain(:sales, 1),
+        :commit(day),
+        :roll_back,
+        :cancel_recent(:sales, 1, reason),
+      ]
+      else => [:restore_cancelled(:sales, u8(rng.below(256)), reason)]
+    }
+
+    for action in errand { actions.push((:ann, action)) }
   }
 
   compare_with_model(actions, uses_dates: true)
