@@ -1231,3 +1231,69 @@ test "a deed is restored only between the dates of its neighbours, or on one" wi
     }
   })
 }
+
+fn printed_marks() -> List<Text> {
+  run = run_command("register office")
+  expect run.exit_code == 0
+  run.stdout.lines().filter_map(line => line.strip_prefix("    ").map(mark => copy mark))
+}
+
+// Like `with_open_year`, but sales/1 is cancelled. The script `restore` restores it, `cancel`
+// cancels it for a new reason, and `february` enters a deed of an earlier date.
+fn with_cancelled_deed(scene: fn()) {
+  with_open_year(() => {
+    expect refusals(["cancel sales/1 Void"]) == []
+    write_file("restore", "restore sales/1 Sound")
+    write_file("cancel", "cancel sales/1 Lost")
+    write_file("february", deed_script("february", "sales", "2026-02-02"))
+    scene()
+  })
+}
+
+test "whatever fails, a restoration is made whole or not at all" with scenarios {
+  with_cancelled_deed(() => check_all_or_nothing("run office restore", reads: ["register office"]))
+}
+
+test "a restoration and another change at once act as if one ran after the other" with scenarios {
+  other = each("restore", "cancel", "february", "january", "close")
+  with_cancelled_deed(() => {
+    check_concurrent("run office restore", "run office {other}", reads: ["register office"])
+  })
+}
+
+test "whatever fails, a restoration that the head has lost still counts" with scenarios {
+  with_cancelled_deed(() => {
+    run_and_restore_head("restore sales/1 Sound")
+    first = simulate(() => play(["restore sales/1 Found"]))
+    if first.exit_code is 0 | 1 {
+      expect first.stdout == "line 1 refused: sales/1 isn't cancelled\n"
+    }
+
+    power_loss()
+    expect printed_marks() == ["CANCELLED: Void", "RESTORED: Sound"]
+  })
+}
+
+test "whatever fails, marks that were shown stay, and a rerun enters none twice" with scenarios {
+  script = ["restore sales/1 Sound", "cancel sales/1 Lost", "restore sales/1 Found"]
+  marks: List<Text> = ["CANCELLED: Void", "RESTORED: Sound", "CANCELLED: Lost", "RESTORED: Found"]
+  with_cancelled_deed(() => {
+    told = simulate(() => play(script)).stdout
+    seen = printed_marks()
+    expect seen.size > told.lines().size and seen == marks[..seen.size]
+
+    power_loss()
+    expect printed_marks() == seen
+    expect refusals(script) == []
+    expect printed_marks() == marks
+  })
+}
+
+test "a restoration that was refused never undoes a later cancellation" with scenarios {
+  script = ["restore sales/1 Sound", "cancel sales/1 Void"]
+  with_open_year(() => {
+    expect refusals(script) == ["sales/1 isn't cancelled"]
+    expect refusals(script) == ["sales/1 isn't cancelled{as_before}"]
+    expect printed_marks() == ["CANCELLED: Void"]
+  })
+}

@@ -5,6 +5,7 @@ import system { FakeDisk }
 import ./decision { Refused }
 import ./journal
 import ./office
+import ./register { Register }
 import ./runner { Runner }
 import ./session { Misstep }
 
@@ -26,6 +27,7 @@ table Day | text: Str {
 type Line =
   | book(Shelf, Small)
   | cancel(Shelf, Small, reason: Small)
+  | restore(Shelf, Small, reason: Small)
   | close(Shelf, Small)
   | draft(Matter, Paper)
   | draft_and_commit(Matter, Paper, Day)
@@ -42,6 +44,8 @@ type Event =
   | restart(Terminal)
   | rival(Shelf, Day)
   | rival_closing(Shelf, Small)
+  | rival_cancel(Shelf, Small, reason: Small)
+  | rival_restore(Shelf, Small, reason: Small)
 
 fn Paper.words(self) -> Text {
   cited = match @cite {
@@ -57,6 +61,7 @@ fn Line.words(self) -> Text {
   match self {
     :book(shelf, pages) => "book {shelf.name} {pages}"
     :cancel(shelf, number, reason) => "cancel {shelf.name}/{number} Reason {reason}"
+    :restore(shelf, number, reason) => "restore {shelf.name}/{number} Reason {reason}"
     :close(shelf, year) => "close {shelf.name} {2025 + year}"
     :draft(matter, paper) => "{matter.name}: draft {paper.words()}"
     :draft_and_commit(matter, paper, day) =>
@@ -93,7 +98,10 @@ fn Run.answer(edit self, line: Str) -> Text {
     }
   }
 
-  answer.replace("already committed", "committed")
+  answer
+    .replace("already committed", "committed")
+    .replace("was cancelled, and has since been restored", "is cancelled")
+    .replace("was restored, and has since been cancelled", "is restored")
 }
 
 // `told` has the first answer that any run gave to each line.
@@ -120,11 +128,35 @@ fn run_rival(name: Str, shelf: Shelf, day: Day) {
   expect run.answer("{name}: commit 2028-01-03").starts_with(done)
 }
 
+data Exchange { line: Text, answer: Text }
+
+// Another script has this line. Its first is its own, so that no earlier refusal stands for it.
+fn run_alone(index: Int, line: Line) -> Exchange {
+  var run = Run.new()
+  _ = run.answer("rival{index}: begin")
+  Exchange { line: line.words(), answer: run.answer(line.words()) }
+}
+
+// Returns the statement that would make each of the register's marks.
+fn mark_statements(register: Register) -> List<Text> {
+  var statements = List<Text>()
+  for name, book in register.books {
+    for number, marks in book.marks {
+      statements += marks.map(mark => match mark {
+        :cancelled(reason) => "cancel {name}/{number} {reason}"
+        :restored(reason) => "restore {name}/{number} {reason}"
+      })
+    }
+  }
+
+  statements
+}
+
 test "all runs of a script get the same answers" (lines: List<Line>, events: List<Event>) {
   journal.create("office")
   script = script_of(lines)
   var runs: List<Run> = [Run.new(), Run.new()], told = List<Text>(), rival_deeds = 0
-  var rivals_told = List<Text>()
+  var exchanges = List<Exchange>()
   for index, event in events {
     match event {
       :advance(terminal, count) => runs[Int(terminal)].advance(count, script, edit told)
@@ -133,25 +165,26 @@ test "all runs of a script get the same answers" (lines: List<Line>, events: Lis
         run_rival("rival{index}", shelf, day)
         rival_deeds += 1
       }
-      :rival_closing(shelf, year) => {
-        var rival = Run.new()
-        _ = rival.answer("rival{index}: begin")
-        rivals_told.push(rival.answer(Line.close(shelf, year).words()))
-      }
+      :rival_closing(shelf, year) => exchanges.push(run_alone(index, :close(shelf, year)))
+      :rival_cancel(shelf, number, reason) =>
+        exchanges.push(run_alone(index, :cancel(shelf, number, reason)))
+      :rival_restore(shelf, number, reason) =>
+        exchanges.push(run_alone(index, :restore(shelf, number, reason)))
     }
   }
 
   for edit run in runs { run.advance(script.size, script, edit told) }
+  for index, line in script { exchanges.push(Exchange { line, answer: told[index] }) }
 
-  // The register has just the deeds, cancellations and closings that the clerks were told of.
+  // The register has just the deeds, marks and closings that the clerks were told of.
   opened = office.open("office")
   register = opened.register
   deeds_told = told.sum(answer => answer.count(" (vol. "))
   expect register.books.values().sum(book => book.deeds.size) == deeds_told + rival_deeds
-  expect register.books.values().sum(book => book.marks.values().sum(marks => marks.size))
-    == Set.of(told.filter(answer => answer.ends_with(" is cancelled"))).size
+  marked = exchanges.filter(said => said.answer.cut(' ').1 is some("is cancelled" | "is restored"))
+  expect mark_statements(register).sorted() == Set.of(marked.map(said => said.line)).keys().sorted()
   expect register.books.values().sum(book => book.closings.size)
-    == Set.of((told + rivals_told).filter(answer => answer.contains(", No"))).size
+    == Set.of(exchanges.map(said => said.answer).filter(answer => answer.contains(", No"))).size
 
   // Even when all that the script lacked exists, another run writes nothing.
   for shelf in Shelf.all {

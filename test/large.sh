@@ -30,3 +30,22 @@ awk 'BEGIN {
 [ "$(tail -n 1 told)" = 'sales is closed for 2026: 400,000 deeds, Nos. 1-400000' ]
 [ "$(grep -c ', 2026-03-02, ' register)" = 200000 ]
 [ "$(tail -n 1 register)" = '  Left blank: pp. 141-200' ]
+
+# Both ends of the closed year are cancelled and restored 250 times, and a rerun enters nothing.
+awk 'BEGIN {
+  for (i = 1; i <= 250; i++) {
+    print "cancel sales/200001 Round " i "\ncancel sales/400000 Round " i
+    print "restore sales/200001 Round " i "\nrestore sales/400000 Round " i
+  }
+}' > script
+
+"$PROGRAM" run office script > told
+cp office/head head
+"$PROGRAM" run office script > told
+cmp office/head head
+[ "$(grep -c 'has since been restored' told)" = 500 ]
+
+"$PROGRAM" register office --year 2026 | grep '^    ' > marks
+for i in $(seq 250) $(seq 250); do
+  printf '    CANCELLED: Round %s\n    RESTORED: Round %s\n' "$i" "$i"
+done | cmp - marks
