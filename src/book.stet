@@ -235,11 +235,21 @@ fn Book.latest(self) -> (Int, Date)? { @with_date((try @dated.last()).key) }
 
 // Returns the nearest such deed before this number.
 fn Book.dated_before(self, number: Int) -> (Int, Date)? {
+  claim if result is some((found, date)) { found < number and @date_of(found) == date }
+  claim every other in 1..number {
+    @date_of(other) is none or (result is some((found, _)) and other <= found)
+  }
+
   @with_date((try @dated.iter().less_than(number).descending().first()).key)
 }
 
 // Returns the nearest such deed after this number.
 fn Book.dated_after(self, number: Int) -> (Int, Date)? {
+  claim if result is some((found, date)) { found > number and @date_of(found) == date }
+  claim every other in number + 1..=@deeds.size {
+    @date_of(other) is none or (result is some((found, _)) and found <= other)
+  }
+
   @with_date((try @dated.iter().greater_than(number).first()).key)
 }
 

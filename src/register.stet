@@ -292,6 +292,12 @@ fn Register.open_book(edit self, new_book: NewBook) {
 
 fn Register.add_deeds(edit self, commit: Commit) {
   claim succeeds == (old self).accepts(:commit(commit))
+  claim if succeeds {
+    gains(old @books, commit.deeds, @books)
+      and every deed in commit.deeds { @deed(deed.id()) == deed }
+      and adds_key(old @commits, commit.transaction, @commits)
+      and @commits[commit.transaction] == commit.deeds.map(deed => deed.id())
+  }
 
   if @commits.has(commit.transaction) { fail Misfit.repeated_commit }
   @commits[commit.transaction] = commit.deeds.map(deed => deed.id())
@@ -307,6 +313,12 @@ fn Register.add_deeds(edit self, commit: Commit) {
     invariant every id: DeedId {
       (@deed(id) is not none)
         == ((old self).deed(id) is not none or has_deed(commit.deeds[..index], id))
+    }
+
+    invariant (old self).takes_dates(commit.deeds[..index])
+    invariant every name, was in old @books {
+      commit.deeds.is_empty()
+        or @books[name].takes_date(commit.deeds[0].date) == was.takes_date(commit.deeds[0].date)
     }
 
     if deed.date != commit.deeds[0].date { fail Misfit.mixed_dates }
