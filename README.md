@@ -49,6 +49,7 @@ program that was writing it may have died. A script that's named as a file needs
 | `NAME: commit` | Numbers the deeds, saves them, and then prints their numbers |
 | `NAME: commit DATE` | Does the same, and gives all of the deeds that date, for good |
 | `cancel BOOK/N REASON` | Marks a deed as cancelled. It keeps its number and its pages |
+| `restore BOOK/N REASON` | Puts a cancelled deed back in force. The cancellation stays in the register |
 | `close BOOK YEAR` | Rules off the book's year for binding |
 
 In a deed's wording, `{#2}` cites a placeholder of the same transaction, even one that's yet to be
@@ -83,7 +84,7 @@ and years may be skipped. To cure a mistyped date, cancel the deed and enter it 
 
 `close sales 2026` needs an uncancelled deed of 2026, and covers every deed since the book's last
 closing, including undated and cancelled ones. The next deed opens a new volume. A closed year's deeds
-can still be cited and cancelled, and closing it again gives the same answer.
+can still be cited, cancelled and restored, and closing it again gives the same answer.
 
 **A closing can't be undone.** If a deed is dated 2062 by mistake and the book is closed for 2062, it
 never takes a date before 2063 again. So cancel that deed, and don't close its year.
@@ -91,6 +92,30 @@ never takes a date before 2063 again. So cancel that deed, and don't close its y
 `register OFFICE [BOOK] --year 2026` prints the binder's copy, which has each book's heading and just
 the volumes that its closing for 2026 covers. Books that aren't closed for that year are left out, and
 it's a mistake if that leaves none.
+
+## Restoring a deed
+
+After `restore sales/12 Wrong number`, the deed counts as uncancelled. It can be cancelled and restored
+any number of times. Nothing is rubbed out: the register and the binder's copy show each `CANCELLED`
+and `RESTORED` line under the deed, in the order that they happened.
+
+**To cancel or restore a deed afresh, give a new reason.** A `cancel` is a repeat if the deed was ever
+cancelled for the same reason, and a `restore` if it was ever restored for it. A repeat succeeds and
+changes nothing, so the exit code doesn't show it. If the deed no longer stands that way, the answer is
+`sales/12 was cancelled, and has since been restored`, or the reverse.
+
+A new `restore` is refused if the deed:
+
+| Condition | Reason given |
+|-|-|
+| is missing | `sales/9 doesn't exist` |
+| is in force | `sales/1 isn't cancelled` |
+| would make the dates of its book's uncancelled deeds go backwards | `sales/1 would be out of date order: sales/2 is dated 2026-03-05` |
+| is covered by another year's closing | `sales/1 is bound with 2026, and is dated in another year` |
+| has no closing yet, and neither has an uncancelled deed of another year in its book | `sales/1 would be bound with another year: sales/2 is dated 2027-01-04` |
+
+That its own year is closed is no bar. But new commits pass over a cancelled deed's date, so restore
+it as soon as the mistake is found.
 
 ## Where an office can't know what you meant
 
@@ -108,17 +133,20 @@ again under another name.
 **A refusal stands in an unchanged script,** even once the missing book or deed exists, since the
 script may have gone on to enter the deed another way. To try a refused line afresh, repeat it at the
 end of the script. If its transaction was rolled back, draft the deed there under a new name. The same
-goes for a `close` that came too early, and for a commit that had to wait for a closing.
+goes for a `close` or a `restore` that came too early, and for a commit that had to wait for a
+closing.
 
 ## The files
 
 An office is a folder with two files. `journal` has a checksummed line of JSON for each book, commit,
-cancellation, closing and refusal, and `head` says how much of it is known to be on the disk. A torn or
-garbled line past the head is what a crash left, and is ignored. A bad line before the head is damage,
-and so is a head that's two or more lines behind. Any command that reads damage stops, so that no number
-is given out again. Back up the two files while no script is running, and restore them together.
+cancellation, restoration, closing and refusal, and `head` says how much of it is known to be on the
+disk. A torn or garbled line past the head is what a crash left, and is ignored. A bad line before the
+head is damage, and so is a head that's two or more lines behind. Any command that reads damage stops,
+so that no number is given out again. Back up the two files while no script is running, and restore
+them together.
 
 Once an office has a dated deed, a build from before dates calls it damaged, and adds nothing to it.
+The same goes for a restoration, and a build from before `restore`.
 
 One whole line past the head counts as committed, whether a kill left it or an older `head` was put
 back. Before `run` or `register` shows anything that rests on it, it replaces the journal with a new
@@ -135,10 +163,15 @@ second and up to 1 GB of memory to read.
   page, and a new volume opens only for a deed that won't fit, and for the first after a closing.
 - In each book, the dates of the uncancelled deeds never go backwards as the numbers rise.
 - A closing covers every deed since the one before, and never changes. Every deed that's entered in
-  its book afterwards has a later year and a later volume.
-- No change to the register removes, moves, redates or rewords a deed, or undoes a cancellation. A
-  commit adds exactly its deeds, a cancellation marks only the deed that it names, a closing closes
-  only its own book and year, and a refusal touches no book.
+  its book afterwards has a later year and a later volume. Of the uncancelled deeds with dates, it
+  covers just those of its year, whatever is restored.
+- No change to the register removes, moves, redates or rewords a deed, or removes, rewords or reorders
+  its cancellations and restorations. A commit adds exactly its deeds, a cancellation or a restoration
+  adds one mark at the end of the deed that it names, a closing closes only its own book and year, and
+  a refusal touches no book.
+- On its first try, a `restore` is refused just if it isn't a repeat and meets a condition in the table
+  above. A `cancel` is refused just if it isn't a repeat and its deed is missing or cancelled. A repeat
+  enters nothing. The words of the answers are only tested.
 - A new commit makes one deed for each remaining draft, of the same book and length, and numbers them
   in the order that they were drafted. It replaces each placeholder that they cite with the deed that
   the placeholder became. On its first try it's refused only for a missing book, a deed longer than
@@ -156,12 +189,13 @@ second and up to 1 GB of memory to read.
 - A step other than a commit fails only if it begins a name that the script has used, or its
   transaction, draft or savepoint isn't there.
 - The register takes every entry that a script makes, so none is turned away after it's numbered.
-- A statement that's tried a second time enters no book, deed, cancellation or closing, whatever was
-  entered in between. If it was refused, it's refused again, and a commit of the same drafts and date
-  gets the same deeds back. Recognizing a line as the same statement of the same script is only tested.
+- A statement that's tried a second time enters no book, deed, cancellation, restoration or closing,
+  whatever was entered in between. If it was refused, it's refused again, and a commit of the same
+  drafts and date gets the same deeds back. Recognizing a line as the same statement of the same script
+  is only tested.
 
 **Proved,** of the order of the program's calls:
-- A book, commit, cancellation or closing is decided after the run has taken its turn at the journal,
+- Each statement that can change the register is decided after the run has taken its turn at the journal,
   and the clerk is answered only once its entry, or its refusal, has been appended. An append syncs
   the journal before it replaces the head, and `init` saves a head only where it has found none. That
   this is enough to survive a crash is only tested.
@@ -182,7 +216,7 @@ also hold for a journal that the program didn't write.
 - That only the whole lines of standard input count. A script is cut off at each of its bytes.
 - That all runs of a whole script get the same answers. Generated scripts are run many times over,
   overlapping and cut off, while other scripts make the books and deeds that they lacked.
-- That commits, closings and refusals are whole and lasting, that runs take turns, and that readers
+- That entries of every kind are whole and lasting, that runs take turns, and that readers
   hold up no writer. The tests simulate kills, power cuts and failing disks, also one after another,
   and kill the built program.
 - That an entry which was shown keeps its place when an older head is put back, through those faults.
