@@ -158,67 +158,77 @@ second and up to 1 GB of memory to read.
 
 ## What's proved, and what's tested
 
-**Proved,** of the engine in memory:
+The proofs are about the engine in memory, and the order in which it saves. Reading a script, the words
+that are printed, and what lasts in the files from one run to the next are only tested.
+
+**Proved,** of the books:
 - Each book's numbers run from 1 with no gaps or repeats. No deed straddles two volumes or shares a
   page, and a new volume opens only for a deed that won't fit, and for the first after a closing.
 - In each book, the dates of the uncancelled deeds never go backwards as the numbers rise.
 - A closing covers every deed since the one before, and never changes. Every deed that's entered in
   its book afterwards has a later year and a later volume. Of the uncancelled deeds with dates, it
   covers just those of its year, whatever is restored.
-- No change to the register removes, moves, redates or rewords a deed, or removes, rewords or reorders
-  its cancellations and restorations. A commit adds exactly its deeds, a cancellation or a restoration
-  adds one mark at the end of the deed that it names, a closing closes only its own book and year, and
-  a refusal touches no book.
-- On its first try, a `restore` is refused just if it isn't a repeat and meets a condition in the table
-  above. A `cancel` is refused just if it isn't a repeat and its deed is missing or cancelled. A repeat
-  enters nothing. The words of the answers are only tested.
-- A new commit makes one deed for each remaining draft, of the same book and length, and numbers them
-  in the order that they were drafted. It replaces each placeholder that they cite with the deed that
-  the placeholder became. On its first try it's refused only for a missing book, a deed longer than
-  a volume, a citation that has no deed, or one of the rules about dates.
-- A new commit that breaks a rule about dates is always refused. The deeds of one that goes through,
-  even as a repeat, have its date, or like it have none. The reason that's printed is only tested.
-- On its first try, a `close` is refused just if the year is neither closed nor has an uncancelled
-  deed in that book. Closing a closed year enters nothing. That its answer reads the same is only
-  tested.
-- A commit's receipt pairs each placeholder with its own deed, and those are the deeds that are
-  saved. Putting the receipt into words is only tested.
-- A rollback to a savepoint leaves the drafts just as they were when it was set, and no step changes
-  another transaction. A transaction that cites a rolled-back placeholder can't commit, and such a
-  placeholder never comes back.
-- A step other than a commit fails only if it begins a name that the script has used, or its
-  transaction, draft or savepoint isn't there.
-- The register takes every entry that a script makes, so none is turned away after it's numbered.
-- A statement that's tried a second time enters no book, deed, cancellation, restoration or closing,
-  whatever was entered in between. If it was refused, it's refused again, and a commit of the same
-  drafts and date gets the same deeds back. Recognizing a line as the same statement of the same script
-  is only tested.
+- No deed is ever removed, moved, redated or reworded. Its cancellations and restorations stay,
+  unchanged and in their order.
+- A commit adds exactly its deeds, a `cancel` or `restore` marks only the deed that it names, a `close`
+  closes only its own book and year, and a refusal touches no book.
 
-**Proved,** of the order of the program's calls:
-- Each statement that can change the register is decided after the run has taken its turn at the journal,
-  and the clerk is answered only once its entry, or its refusal, has been appended. An append syncs
-  the journal before it replaces the head, and `init` saves a head only where it has found none. That
-  this is enough to survive a crash is only tested.
-- A turn that finds a whole line past the head copies the journal, reads on to the end of that line
-  and then saves the head, before anything is decided. It's only tested that the line is found, that
-  those calls get the right files and bytes, and that a command which just reads takes such a turn.
+**Proved,** of transactions:
+- A new commit, one whose name isn't yet taken, makes one deed for each remaining draft, of the same
+  book and length, and numbers them in the order that they were drafted. It replaces each placeholder
+  that they cite with the deed that the placeholder became.
+- A commit's deeds have its date, or like it have none. That goes for a repeat too.
+- A commit's receipt pairs each placeholder with its own deed. Those are the deeds that go into the
+  register, which never turns them away.
+- A rollback to a savepoint leaves the drafts just as they were when it was set. No statement of one
+  transaction changes another.
+- A transaction that cites a rolled-back placeholder can't commit, and such a placeholder never comes
+  back.
+- A `begin` fails only if the script has used the name. A `draft`, `revise`, `savepoint` or `rollback`
+  fails only if its transaction, draft or savepoint isn't there.
+
+**Proved,** of a statement that's run again, whatever was entered in between:
+- It enters no book, deed, cancellation, restoration or closing.
+- If it was refused, it's refused again, even if the cause has gone.
+- A commit that went through gets the same deeds back, given the same drafts and date.
+
+**Proved,** of a statement that no earlier run refused:
+- A new commit is refused exactly when it has a missing book, a deed longer than a volume or a citation
+  that has no deed, or breaks a rule under "Dates and closings".
+- A `cancel` is refused exactly when it isn't a repeat, and its deed is missing or cancelled.
+- A `restore` is refused exactly when it isn't a repeat, and meets a condition under "Restoring a deed".
+- A `close` is refused exactly when the book isn't closed for that year, and has no uncancelled deed
+  of it.
+- A repeat of any of these enters nothing.
+
+**Proved,** of the order in which the program saves:
+- A statement that can change the register is decided after the run has taken its turn at the journal.
+  The clerk is answered only once the change, or the refusal, has been written.
+- A new line is synced to the disk before the head is replaced. `init` saves a head only where it has
+  found none.
+- A run that finds a whole line past the head copies the journal, reads that line and then saves the
+  head, before it decides anything.
+
+Those three prove only the order of the steps. It's only tested that each step gets the right file and
+bytes, that a line past the head is found, by `register` too, and that this is enough to survive a crash.
 
 The proofs don't rule out every panic, such as one for lack of memory.
 
 **Checked on every change, and again whenever the journal is read:** that each deed has the position
 that comes next in its book and a date that the book allows, that each citation names a deed that
-exists, and that each closing is allowed. The first three proofs above rest on these checks, so they
-also hold for a journal that the program didn't write.
+exists, and that each cancellation, restoration and closing is allowed. What's proved of the books
+rests on these checks, so it also holds for a journal that the program didn't write.
 
 **Only tested:**
 - Reading scripts and dates, passing each statement to the right step, and printing answers, registers
   and the binder's copy. Generated scripts are compared with a plain model.
 - That only the whole lines of standard input count. A script is cut off at each of its bytes.
-- That all runs of a whole script get the same answers. Generated scripts are run many times over,
-  overlapping and cut off, while other scripts make the books and deeds that they lacked.
+- That a line is recognized as the same statement of the same script, and that all runs of a whole
+  script get the same numbers and refusals. Generated scripts are run many times over, overlapping and
+  cut off, while other scripts make the books and deeds that they lacked.
 - That entries of every kind are whole and lasting, that runs take turns, and that readers
   hold up no writer. The tests simulate kills, power cuts and failing disks, also one after another,
   and kill the built program.
 - That an entry which was shown keeps its place when an older head is put back, through those faults.
 - That the journal reads back as it was written, even by an earlier build, and that damage to the
-  files is found.
+  files is found. One kind is missed: an old head together with a garbled line (see REVIEWS.md).
