@@ -61,3 +61,76 @@ mistyped year can't be undone.
   or open transactions, 10,000 books and 9,000 closed years. The slowest took about 5 seconds.
 
 Power cuts, and clerks with different user accounts, weren't tried.
+
+## 2027-01-07, of e7611fa
+
+The code hasn't changed since the review above, whose findings still stand. The scripts are for bash.
+
+### Bug 1: saving a script while it runs enters a deed with wording that nobody wrote
+
+A clerk adds a comment to a script that's running, and saves over the file in place, as `cp` does.
+
+    deeds init office
+    { echo 'book sales 100'
+      for i in $(seq 5000); do
+        printf "t$i: begin\nt$i: draft sales 1 Plot $i, for 125000 pounds\nt$i: commit\n"
+      done; } > script
+    { echo '#'; cat script; } > edited      # the same statements
+    deeds run office script | { read first; cp edited script; cat > told; }
+    deeds register office | grep No. | grep -vE ': Plot [0-9]+, for 125000 pounds$'
+
+**The right answer:** the last command prints nothing, since both versions of the script give every
+plot the price 125000. The run may finish either version, or stop with an error.
+
+**What it did:** it printed `No. 60, p. 60: Plot 60, for 12525000 pounds`, a wording that can never be
+changed. The receipt for that deed looks normal. The run went on, and exited with 2 for a syntax mistake
+at line 15001, which neither version has. With the comment `# Seen by Ann`, deed 60 is garbled too, the
+last deed is abandoned, and the exit code is 0.
+
+With other wordings, and a save at a random moment, 30 of 40 runs entered a garbled deed. The other 10
+stopped first. A script that's replaced by a rename runs rightly, and one that's emptied exits with 3.
+
+### Bug 2: after a large commit is cut short, running the script again takes minutes
+
+    deeds init office
+    { echo 'book sales 100'
+      for i in $(seq 10000); do printf "t$i: begin\nt$i: draft sales 1 Sale\nt$i: commit\n"; done
+      echo 'big: begin'
+      seq -f 'big: draft sales 1 Sale of plot %.0f' 200000
+      echo 'big: commit'; } > script
+    (ulimit -f 22000; deeds run office script > told)   # like a full disk, and rightly exits with 3
+    time deeds run office script > told
+
+**The right answer:** it finishes in about a second. Running the script again is README.md's way to
+recover, and a torn last line "is ignored". Without the torn line, the same rerun takes 0.35 seconds.
+
+**What it did:** it took over a minute, as it did after a real kill during that commit (77 seconds).
+With 500,000 deeds and `ulimit -f 60000`, it took 414 seconds, against 0.6. The register ends up right.
+
+### For the owner to decide
+
+1. **One suspended run stops the whole office.** A busy run that was suspended, as by Ctrl-Z, kept its
+   turn in 10 of 10 tries. Even `register` then waits with no limit, though it does say that it's waiting.
+2. **An edited script can cancel someone else's deed.** `cancel sales/1 Withdrawn` is refused, as there's
+   no such deed. Another clerk is then given sales/1. Add a `book` line above the `cancel` and run it
+   again, and that deed is cancelled, with exit 0. README.md's warning names only a deed entered twice.
+3. **Restoring a backup gives numbers out again.** With both files put back together, as README.md
+   advises, the next deed gets a number that was shown since the backup. The program can't know that,
+   but README.md doesn't warn of it.
+4. **A script with no `commit` exits with 0,** which README.md gives as "Everything was done". Only the
+   line `NAME: abandoned` shows that its deeds weren't entered.
+
+### What else was tried, and was right
+
+- 6,312 runs of the built program, each with an error or a signal injected at one system call, on offices
+  with a torn last line, with and without an old head. Whatever was shown lasted, no commit was left in
+  part, and a rerun gave the right register and left no stray file.
+- Offices made by builds of bf82a3e, 61bb61b and 7057b59. Each reads alike and takes a restoration, and
+  an old build that's still running then exits with 3 and changes nothing.
+- Closed or full standard streams, non-blocking pipes, input that comes a byte at a time or pauses for
+  two minutes within a line, and a `register` whose reader stalls.
+- A clerk and a reader beside a run that commits without a pause. Neither took more than 0.2 seconds.
+- The files' owner, group and mode, which last through a commit and the mending of a head.
+- Options in any order, books named like options, UTF-16 scripts, and `init` over stray files.
+
+Real power cuts, and running under different user accounts, still weren't tried.
