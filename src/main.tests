@@ -1,4 +1,5 @@
 // These tests run the real main on a simulated machine.
+import sim
 import tasks
 import server/scenarios {
   CommandResult, becomes_true, check_all_or_nothing, check_concurrent, main_host, power_loss,
@@ -176,6 +177,47 @@ test "wherever standard input is cut off, only its whole lines count" with scena
         stdout: plain.stdout.trim_suffix("Öz: abandoned\n"),
         stderr: no_ending(whole.count(byte => byte == '\n') + 1),
       }
+    }
+  })
+}
+
+// Two deeds, whose lines are too long to be read in one piece.
+fn plots(price: Str) -> Text {
+  wording = "Plot for {price} pounds. ".repeat(400)
+  text_of([deed_script("oak", "sales", "", wording), deed_script("elm", "sales", "", wording)])
+}
+
+fn save_in_place(path: Str, text: Str) {
+  main_host().edit_disk(disk => disk.write_file(path, text))
+}
+
+test "whenever a script is saved over, one version of it is run, or none" with scenarios {
+  first = plots("125000")
+  second = each("#\n{first}", plots("9000"), plots("999999"), "{first}cancel sales/1 Void\n", "")
+  operation = each(1..=150)
+  scenarios.run(main, autostart: false, () => {
+    for folder in ["office", "first", "second", "neither"] {
+      expect run_command("init {folder}") == CommandResult {}
+      expect run_command("run {folder}", input: "book sales 10\n").exit_code == 0
+    }
+
+    write_file("script", first)
+    (run, save) = sim.pause_at_file_operation(
+      operation,
+      1m,
+      () => run_command("run office script"),
+      _ => save_in_place("script", second),
+    )
+
+    if operation == 150 { expect save is none }  // So no operation was left out.
+    expect run_command("run first", input: first).exit_code == 0
+    expect run_command("run second", input: second).exit_code == 0
+    journal = read_file("office/journal")
+    if run.exit_code == 0 {
+      expect journal == read_file("first/journal") or journal == read_file("second/journal")
+    } else {
+      expect save is not none and run.exit_code == 3 and run.stdout == ""
+      expect journal == read_file("neither/journal")
     }
   })
 }
