@@ -19,6 +19,7 @@
 13. Of a book's uncancelled deeds with dates, a closing covers just those of its year, and those since the last closing are all of one year.
 14. A cancellation or restoration that was shown to anyone stays in the register for good, unchanged and in its order.
 15. Running a script again never enters one of its cancellations or restorations a second time, whatever was done to the deed in between.
+16. Every statement that's carried out is one whole line of the script, as it was written.
 
 ## Other rules
 - A committed transaction's name is taken for good. In any script, the same deeds with the same date get the same numbers back with "already committed", which isn't a refusal, and other deeds are refused.

@@ -37,6 +37,11 @@ A script has one statement on each line. Blank lines, and lines that begin with 
 On standard input, a last statement with no line ending is a mistake and isn't carried out, since the
 program that was writing it may have died. A script that's named as a file needs no last line ending.
 
+A script that's an ordinary file, named or given by `<`, is read whole when the run starts, and is run
+as it stood then, whatever is saved over it later. If it changes during that reading, the run exits
+with 3 and carries out nothing. **A file that's only half saved when the run starts can't be told from
+a whole one,** so finish saving first. Pipes and terminals are answered as their lines arrive.
+
 | Statement | What it does |
 |-|-|
 | `book BOOK PAGES` | Opens a book whose volumes have that many pages |
@@ -64,7 +69,7 @@ what was refused is refused again.
 | 0 | Everything was done |
 | 1 | A statement was refused, and the script went on. A transaction whose commit is refused stays open |
 | 2 | The command line or the script has a mistake. The script stopped there, and its earlier commits stand |
-| 3 | A file couldn't be read or written, or the office is missing or damaged |
+| 3 | A file couldn't be read or written, the script changed as it was read, or the office is missing or damaged |
 | 141 | `register` was piped to a program that stopped reading, such as `head` |
 
 ## Dates and closings
@@ -223,6 +228,8 @@ rests on these checks, so it also holds for a journal that the program didn't wr
 - Reading scripts and dates, passing each statement to the right step, and printing answers, registers
   and the binder's copy. Generated scripts are compared with a plain model.
 - That only the whole lines of standard input count. A script is cut off at each of its bytes.
+- That a script which is saved over is run in one version or not at all. It's saved over at each of a
+  run's file operations.
 - That a line is recognized as the same statement of the same script, and that all runs of a whole
   script get the same numbers and refusals. Generated scripts are run many times over, overlapping and
   cut off, while other scripts make the books and deeds that they lacked.

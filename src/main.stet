@@ -11,6 +11,7 @@ import ./office { Unconfirmed }
 import ./runner { Runner }
 import ./script { BadSyntax }
 import ./session { Misstep }
+import ./source { Line, Source }
 
 // Numbers a notary's deeds without gaps. OFFICE is the folder that holds the books.
 type Command =
@@ -74,7 +75,7 @@ fn run(command: Command) -> u8 {
 }
 
 fn run_script(folder: Path, script_path: Path?) -> u8 {
-  input = io.reader_or_stdin(script_path)
+  input = source.open(script_path)
   var runner = Runner.new(office.open(folder)), exit_code: u8 = 0
   each_script_line(input, script_path is none, (line_number, line) => {
     answer = (runner.run(line) else return) catch failure {
@@ -98,12 +99,10 @@ fn run_script(folder: Path, script_path: Path?) -> u8 {
 
 // Standard input ends the same way whether its writer finished or died, so there only a line ending
 // shows that a statement is whole.
-fn each_script_line<E>(take input: io.Reader, is_stdin: Bool, handle: fn(Int, [u8]) fails E) {
+fn each_script_line<E>(take input: Source, is_stdin: Bool, handle: fn(Int, [u8]) fails E) {
   var line_number = 0
   loop {
-    start = input.position()
-    bytes = input.read_until('\n') else return
-    has_ending = input.position() - start > bytes.size
+    Line { bytes, has_ending } = input.next_line() else return
     line_number += 1
 
     var line = bytes[..]
