@@ -560,6 +560,44 @@ test "a line past the head isn't committed without its line ending" with scenari
   })
 }
 
+const four_sales = [
+  `9a6cc2c5 {"book":{"name":"sales","volume_pages":100}}`,
+  `02952dea {"commit":{"transaction":"oak","deeds":[{"book":"sales","position":{"number":1,"volume":1,"first_page":1,"last_page":1},"wording":[{"words":"Sale of Oak"}]}]}}`,
+  `3b44f81f {"commit":{"transaction":"elm","deeds":[{"book":"sales","position":{"number":2,"volume":1,"first_page":2,"last_page":2},"wording":[{"words":"Sale of Elm"}]}]}}`,
+  `7eab51d0 {"commit":{"transaction":"ash","deeds":[{"book":"sales","position":{"number":3,"volume":1,"first_page":3,"last_page":3},"wording":[{"words":"Sale of Ash"}]}]}}`,
+  `b8753561 {"commit":{"transaction":"fir","deeds":[{"book":"sales","position":{"number":4,"volume":1,"first_page":4,"last_page":4},"wording":[{"words":"Sale of Fir"}]}]}}`,
+]
+
+const yew = ["yew: begin", "yew: draft sales 1 Sale of Yew", "yew: commit"]
+
+test "a bad line past the head is damage if an intact one follows" with scenarios {
+  command = each("register office", "run office")
+  lines = each(
+    text_of(four_sales).replace("Oak", "Oax"),
+    text_of(four_sales[..4]).replace("3b44f81f", "0b44f81f"),
+  )
+
+  with_files(head_before_sale, lines, () => {
+    expect run_command(command, input: text_of(yew)) == CommandResult {
+      exit_code: 3,
+      stderr: "deeds: the office is damaged: an intact line of the journal follows a bad one\n",
+    }
+
+    expect read_file("office/journal") == lines and read_file("office/head") == head_before_sale
+  })
+}
+
+test "a bad last line past the head is taken for a torn one" with scenarios {
+  with_files(head_before_sale, text_of(four_sales[..3]).replace("Elm", "Elx"), () => {
+    expect play(yew) == answers([
+      "yew: begun",
+      "yew: drafted yew#1",
+      "yew: committed 1 deed",
+      "  yew#1 is sales/2 (vol. 1, p. 2)",
+    ])
+  })
+}
+
 // Each of these is saved as a script that makes one change. The office already has sales/1.
 table Change | script: Str {
   book       | "book wills 5"
