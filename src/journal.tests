@@ -352,3 +352,114 @@ test "a run that's still open can add to a journal whose head another run half m
   Disk.restart(0)
   expect all_records().first_items(clerk.seen.size) == clerk.seen
 }
+
+// Like an entry, it's a JSON object. Its wording imitates lines of the journal.
+fn deed(name: Str, repeats: Int = 1) -> Text {
+  wording = `0123abcd {"deed":1} 0123abcd {} 0123abcd {`.repeat(repeats)
+  `{"deed":{"name":"` + name + `","words":` + json.encode(wording) + `}}`
+}
+
+type Harm = flip(u8) | put(u8) | insert(u8) | remove | blank_onward | blank_so_far
+
+// Harms the byte at `at` of the line, or all those on one side of it.
+fn Harm.apply(self, edit line: List<u8>, at: Int) {
+  match self {
+    :flip(bits) => line[at] ^= bits
+    :put(byte) => line[at] = if line[at] == byte { 'x' } else { byte }
+    :insert(byte) => line.insert(at, byte)
+    :remove => _ = line.remove(at)
+    :blank_onward => for i in at..line.size { line[i] = 0 }
+    :blank_so_far => for i in 0..=at { line[i] = 0 }
+  }
+}
+
+fn journal_lines() -> List<List<u8>> {
+  bytes = io.read("office/journal")
+  bytes.split_inclusive('\n').map(line => copy line)
+}
+
+fn expect_damage(lines: [List<u8>]) {
+  bytes = lines.join([])
+  io.save("office/journal", bytes)
+  before = file_stats()
+
+  expect all_records() fails Unreadable.damaged(_)
+  expect add(deed("new")) fails Unreadable.damaged(_)
+  expect file_stats() == before and io.read("office/journal") == bytes
+}
+
+test "whichever byte is wrong, a bad line doesn't hide the one after it" {
+  records: List<Text> = [deed("oak"), deed("elm"), deed("ash")]
+  create_with([records[0], records[1], records[2]])
+  restore_head(records[..each(0, 1)])
+  var lines = journal_lines()
+  harm =
+    each(Harm.flip(1), :put('\n'), :put(' '), :insert('\n'), :remove, :blank_onward, :blank_so_far)
+  at = each(0..lines[1].size)
+  harm.apply(edit lines[1], at)
+
+  expect_damage(lines)
+}
+
+type LineIndex = Int where 0 <= it <= 3
+
+test "an intact line past the head is never erased" (
+  in_head: LineIndex,
+  harms: List<(LineIndex, Harm, u8)>,
+  is_end_torn: Bool,
+) {
+  records = List.filled_by(5, i => deed("t{i}"))
+  create("office")
+  for record in records { add(record) }
+  restore_head(records[..in_head])
+
+  var lines = journal_lines()
+  for (index, harm, at) in harms.first_items(6) {
+    harm.apply(edit lines[max(index, in_head)], at % lines[max(index, in_head)].size)
+  }
+
+  if is_end_torn { lines.push(copy lines[0][..20]) }
+  expect_damage(lines)
+}
+
+type Repeats = Int where 0 <= it <= 120
+type Cut = Int where 0 <= it <= 8
+
+// A line that's torn may be written over by a shorter one, and that by another.
+test "whatever power cuts leave past the head, the journal opens" (
+  appends: List<(Repeats, Cut, u8)>,
+  is_garbled: Bool,
+  is_head_behind: Bool,
+) {
+  create_with([deed("first")])
+  Disk.garbles_torn_writes = is_garbled
+  var records = all_records()
+  for index, (repeats, changes, seed) in appends.first_items(8) {
+    record = deed("t{index}", repeats)
+    Disk.power_loss_after = changes
+    add(record) catch io.Error(_) {}
+    Disk.restart(seed)
+
+    now = all_records()
+    expect now == records or now == records + [record]
+    records = now
+  }
+
+  if is_head_behind { restore_head(records[..records.size - 1]) }
+  expect all_records() == records
+}
+
+test "what's left of a longer line isn't taken for an intact one" {
+  create_with([deed("oak"), deed("elm")])
+  var lines = journal_lines()
+  restore_head([deed("oak")][..each(0, 1)])
+  at = each(1..lines[1].size)
+  match each(0..3) {
+    0 => lines[1][at - 1] = '\n'
+    1 => Harm.blank_so_far.apply(edit lines[1], at - 1)
+    else => lines[1].remove_range(0, at)
+  }
+
+  io.save("office/journal", lines.join([]))
+  expect all_records() == [deed("oak")]
+}
