@@ -20,6 +20,7 @@
 14. A cancellation or restoration that was shown to anyone stays in the register for good, unchanged and in its order.
 15. Running a script again never enters one of its cancellations or restorations a second time, whatever was done to the deed in between.
 16. Every statement that's carried out is one whole line of the script, as it was written.
+17. A bad line of the journal never causes an intact line after it to be erased, or its numbers to be given again.
 
 ## Other rules
 - A committed transaction's name is taken for good. In any script, the same deeds with the same date get the same numbers back with "already committed", which isn't a refusal, and other deeds are refused.
@@ -47,4 +48,5 @@
 - A refusal is saved before it's shown, so it takes as long as a commit, and exits with 3 if it can't be saved.
 - The reason for a cancellation or a restoration is plain text, with no citations.
 - The register lists books by name, and prints control characters, including tabs and the marks that set the direction of text, as U+FFFD.
+- After a bad line of the journal, a line counts as intact if it has a checksum's eight digits, a whole JSON object and a line ending, since its checksum depends on the bad line. No crash leaves one there.
 - `init` leaves an existing office as it is, even if its head is behind, and no other command makes one.

@@ -145,10 +145,13 @@ closing.
 
 An office is a folder with two files. `journal` has a checksummed line of JSON for each book, commit,
 cancellation, restoration, closing and refusal, and `head` says how much of it is known to be on the
-disk. A torn or garbled line past the head is what a crash left, and is ignored. A bad line before the
-head is damage, and so is a head that's two or more lines behind. Any command that reads damage stops,
-so that no number is given out again. Back up the two files while no script is running, and restore
-them together.
+disk. A torn or garbled last line past the head is what a crash left, and is ignored. A bad line is
+damage if it's before the head or an intact line follows it, and so is a head that's two or more lines
+behind. Any command that reads damage stops and changes no file, so that no number is given out again.
+Back up the two files while no script is running, and restore them together.
+
+**Past the head, damage to the last line alone can't be told from a crash.** If an older `head` is put
+back and the last line is damaged too, that entry is lost, and its numbers are given out again.
 
 Once an office has a dated deed, a build from before dates calls it damaged, and adds nothing to it.
 The same goes for a restoration, and a build from before `restore`.
@@ -238,4 +241,5 @@ rests on these checks, so it also holds for a journal that the program didn't wr
   and kill the built program.
 - That an entry which was shown keeps its place when an older head is put back, through those faults.
 - That the journal reads back as it was written, even by an earlier build, and that damage to the
-  files is found. One kind is missed: an old head together with a garbled line (see REVIEWS.md).
+  files is found, within the limit under "The files". Lines past an old head are harmed at every byte,
+  and what a series of power cuts leaves is opened.

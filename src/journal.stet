@@ -1,8 +1,9 @@
 // The office's two files. `journal` has a line for each record, which begins with the checksum of
 // that record and all before it. `head` says how much of it is known to be on the disk.
 //
-// A bad line past the head is what a crash left, and one before it is damage. Without a head, a
-// damaged last line would look like a torn one, and its numbers would be given out again.
+// A bad line past the head is what a crash left, unless an intact line follows it. Any other is
+// damage. Without a head, a damaged last line would look like a torn one, and its numbers would be
+// given out again.
 //
 // One whole line past the head is committed too. A crash may have left it, but so may someone who
 // put back an older head after its numbers were shown.
@@ -14,6 +15,7 @@ data Head { size: Size, checksum: u32 }
 Head is Json { is_saved = true }
 
 const empty = Head { size: 0, checksum: 0 }
+const checksum_digits = 8
 
 pub type Unreadable = no_office | damaged(reason: Text)
 
@@ -77,6 +79,7 @@ pub fn Journal.take_turn<E>(edit self, replay: fn([u8]) fails E) -> Turn {
 }
 
 // The record is durable when this returns. After a failure, it may or may not be committed.
+// `find_intact_line` relies on its being a JSON object.
 pub fn Journal.append(edit self, take _turn: Turn, record: Str) {
   require not record.has('\n')
 
@@ -127,13 +130,7 @@ fn Journal.check_end(edit self) -> (Head, Head) {
   file = io.open("{@folder}/journal")
   if file.size() < head.size { fail Unreadable.damaged("the journal has lost its end") }
 
-  var reader = file.reader(at: head.size), end = head
-  if read_record(edit reader, head) is some((_, next)) {
-    end = next
-    if read_record(edit reader, end) is not none {
-      fail Unreadable.damaged("the head is older than the journal")
-    }
-  }
+  end = find_end(file, head)
 
   // Whoever saved the head may have been killed between its rename and its sync. Nobody may show
   // its numbers or add to it while a power cut could still take it back. Even a head that this run
@@ -142,6 +139,38 @@ fn Journal.check_end(edit self) -> (Head, Head) {
   if head != @end or not is_same_file { io.sync(@folder) }
   @last_checked = file
   (head, end)
+}
+
+// Reads all that's past the head, and returns where the committed lines end. The next append cuts
+// off the rest, so this fails if that's more than a crash could have left.
+fn find_end(file: io.File, head: Head) -> Head {
+  var reader = file.reader(at: head.size), end = head
+  loop {
+    start = reader.position()
+    line = read_whole_line(edit reader) else return end
+    if start == end.size and check_line(line, end) is some((_, next)) {
+      if end != head {
+        fail Unreadable.damaged("the head is older than the journal")
+      }
+
+      end = next
+    } else if find_intact_line(line) is some(at) and start + at > end.size {
+      fail Unreadable.damaged("an intact line of the journal follows a bad one")
+    }
+  }
+}
+
+// Returns where an intact line begins in `line`, which is partway if the ending before it was lost.
+// A checksum depends on the lines before it, so after a bad one this has to go by form alone.
+fn find_intact_line(line: [u8]) -> Int? {
+  // A record is an object in compact JSON. Within it, ` {"` can only be the end of a string, and no
+  // letter follows that. So no wording, and no remnant of a torn line, can pass for a line's start.
+  space = try line.find_all_bytes(` {"`).last_where(at => line.get(at + 3)?.is_letter() == true)
+  start = space - checksum_digits
+  has_checksum = line.slice(start, space)?.parse_digits(16) is not none
+  record = line[space + 1..]
+  may_be_whole = record.size > json.max_size or json.parse_object(record) is not none
+  if has_checksum and may_be_whole { start } else { none }
 }
 
 // Reads the line past the head, and makes it as durable as the others. Call it under the lock.
@@ -163,7 +192,8 @@ fn Journal.catch_up<E>(edit self, head: Head, replay: fn([u8]) fails E) {
   file = io.open("{@folder}/journal")
   var reader = file.reader(at: @end.size)
   while @end.size < head.size {
-    (record, end) = read_record(edit reader, @end)
+    line = read_whole_line(edit reader) else []
+    (record, end) = check_line(line, @end)
       else fail Unreadable.damaged("line {@line_count + 1} of the journal fails its checksum")
     replay(record)
     @end = end
@@ -175,15 +205,19 @@ fn Journal.catch_up<E>(edit self, head: Head, replay: fn([u8]) fails E) {
   }
 }
 
-// Returns the record that follows `previous` and where it ends, or none if there's no valid one.
-fn read_record(edit reader: io.Reader, previous: Head) -> (List<u8>, Head)? {
+// Returns the next line without its ending, or none if it has none.
+fn read_whole_line(edit reader: io.Reader) -> List<u8>? {
+  start = reader.position()
   line = try reader.read_until('\n')
-  record = try line.cut(' ').1
-  checksum = crc.crc32c(previous.checksum, record)
-  end = Head { size: previous.size + line.size + 1, checksum }
-  has_line_ending = reader.position() == end.size
-  if not (has_line_ending and line.starts_with(prefix(checksum))) { return none }
-  (record, end)
+  if reader.position() - start > line.size { line } else { none }
 }
 
-fn prefix(checksum: u32) -> Text { "{Int(checksum).hex(8)} " }
+// Returns the line's record and where it ends, or none if it can't be the one after `previous`.
+fn check_line(line: [u8], previous: Head) -> ([u8], Head)? {
+  record = try line.cut(' ').1
+  checksum = crc.crc32c(previous.checksum, record)
+  if not line.starts_with(prefix(checksum)) { return none }
+  (record, Head { size: previous.size + line.size + 1, checksum })
+}
+
+fn prefix(checksum: u32) -> Text { "{Int(checksum).hex(checksum_digits)} " }
