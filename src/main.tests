@@ -181,6 +181,43 @@ test "wherever standard input is cut off, only its whole lines count" with scena
   })
 }
 
+fn stray_cr(line_number: Int) -> Text {
+  "deeds: line {line_number}: it has text on both sides of a CR; end each line with LF or CR LF\n"
+}
+
+// An earlier build let a CR into this wording.
+const journal_with_cr = [
+  `9a6cc2c5 {"book":{"name":"sales","volume_pages":100}}`,
+  `2a081599 {"commit":{"transaction":"oak","deeds":[{"book":"sales","position":{"number":1,"volume":1,"first_page":1,"last_page":1},"wording":[{"words":"Sale of\rOak"}]}]}}`,
+  `87186a59 {"commit":{"transaction":"elm","deeds":[{"book":"sales","position":{"number":2,"volume":1,"first_page":2,"last_page":2},"wording":[{"words":"Sale of Elm"}]}]}}`,
+]
+
+test "a line with text on both sides of a CR is a mistake, even a comment" with scenarios {
+  with_files(`{"size":393,"checksum":2266524249}`, text_of(journal_with_cr), () => {
+    write_file("monday", "book wills 20\ncancel sales/1 Withdrawn\rcancel sales/2 Withdrawn\r")
+    expect run_command("run office monday") == CommandResult {
+      exit_code: 2,
+      stdout: "book wills has volumes of 20 pages\n",
+      stderr: stray_cr(2),
+    }
+
+    write_file("tuesday", "# Tuesday\rcancel sales/1 Withdrawn\r")
+    expect run_command("run office tuesday") == CommandResult { exit_code: 2, stderr: stray_cr(1) }
+
+    write_file("friday", "# Friday\r\nbook loans 50\r\n\r\ncancel sales/2 Withdrawn\r")
+    expect run_command("run office friday")
+      == answers(["book loans has volumes of 50 pages", "sales/2 is cancelled"])
+
+    expect run_command("register office sales") == answers([
+      "Book sales: 2 deeds, in volumes of 100 pages",
+      "Volume 1",
+      "  No. 1, p. 1: Sale of\u{fffd}Oak",
+      "  No. 2, p. 2: Sale of Elm",
+      "    CANCELLED: Withdrawn",
+    ])
+  })
+}
+
 // Two deeds, whose lines are too long to be read in one piece.
 fn plots(price: Str) -> Text {
   wording = "Plot for {price} pounds. ".repeat(400)
