@@ -218,6 +218,53 @@ test "a line with text on both sides of a CR is a mistake, even a comment" with 
   })
 }
 
+type Row = statement | comment | blank | nothing
+type Rows = List<Row> where it.size <= 3
+
+fn Row.words(self, name: Str) -> Text {
+  match self {
+    :statement => "{name}: begin"
+    :comment => "# {name}"
+    :blank => " \t"
+    :nothing => ""
+  }
+}
+
+// Each line is made of rows with a CR between them, which some editors show as lines of their own.
+test "no statement is swallowed, wherever a script has a CR" (lines: List<Rows>, is_named: Bool)
+    with scenarios {
+  var script = "", begun = List<Text>(), bad_line: Int? = none
+  for index, rows in lines {
+    name = "t{index.zero_pad(4)}"
+    script += "{rows.map(row => row.words(name)).join("\r")}\n"
+    if bad_line is not none { continue }
+    if rows.count(row => row is :statement | :comment) > 1 {
+      bad_line = index + 1
+    } else if rows.has(:statement) {
+      begun.push(name)
+    }
+  }
+
+  told = begun.map(name => "{name}: begun\n").join("")
+  with_office(() => {
+    write_file("script", script)
+    expect run_command(if is_named { "run office script" } else { "run office" }, input: script)
+      == if bad_line is some(line_number) {
+        CommandResult { exit_code: 2, stdout: told, stderr: stray_cr(line_number) }
+      } else {
+        CommandResult { stdout: told + begun.map(name => "{name}: abandoned\n").join("") }
+      }
+  })
+}
+
+test "a CR is named as the mistake, whatever else is wrong with its line" with scenarios {
+  rest: List<u8> = each(copy "book wills 5".bytes, [0xc3], [0xff, '\n'])
+  with_office(() => {
+    expect run_command("run office", input: concat([each("book loans 5\r", "#\r"), rest]))
+      == CommandResult { exit_code: 2, stderr: stray_cr(1) }
+  })
+}
+
 // Two deeds, whose lines are too long to be read in one piece.
 fn plots(price: Str) -> Text {
   wording = "Plot for {price} pounds. ".repeat(400)
