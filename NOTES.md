@@ -30,7 +30,7 @@
 - A cancelled deed keeps its number, pages, date and wording. Citations of it stand, and new deeds may cite it.
 - Pages start again in a new volume, and numbers don't.
 - A transaction can't commit if one of its deeds is longer than a whole volume.
-- A line ending is LF or CR LF. A CR by itself isn't one.
+- A CR by itself isn't a line ending. Entries that earlier builds saved with a CR in them are still read, and print it as U+FFFD.
 - Any script that's named by a path counts as a file, and needs no last line ending, even if it's a named pipe.
 - A name, whether of a book, a transaction or a savepoint, is one word with no control characters and none of `{ } # / :`. Names are compared exactly.
 - A script can't begin two transactions with one name, even if the first was rolled back.

@@ -32,6 +32,7 @@ const exit_trouble: u8 = 3
 
 const byte_order_mark = "\u{feff}"
 const no_line_ending = "the statement has no line ending, so it may have been cut off"
+const cr_in_line = "it has text on both sides of a CR; end each line with LF or CR LF"
 
 // Something that the user has to correct.
 data Mistake { message: Text }
@@ -107,6 +108,7 @@ fn each_script_line<E>(take input: Source, is_stdin: Bool, handle: fn(Int, [u8])
 
     var line = bytes[..]
     if line_number == 1 { line = line.strip_prefix(byte_order_mark) else line }
+    if line.trim().has('\r') { fail Mistake { message: "line {line_number}: {cr_in_line}" } }
     if is_stdin and not has_ending {
       if script.has_statement(line) {
         fail Mistake { message: "line {line_number}: {no_line_ending}" }

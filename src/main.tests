@@ -373,7 +373,7 @@ test "the register shows volumes, blank pages and filled-in citations" with scen
 
 test "a deed's wording can't write over the lines around it" with scenarios {
   with_office(() => {
-    expect play(["elm: begin", "elm: draft sales 1 a\r\u{1b}[Ab", "elm: commit"]).exit_code == 0
+    expect play(["elm: begin", "elm: draft sales 1 a\u{8}\u{1b}[Ab", "elm: commit"]).exit_code == 0
     expect run_command("register office").stdout.ends_with("p. 1: a\u{fffd}\u{fffd}[Ab\n")
   })
 }
@@ -1368,7 +1368,7 @@ test "a deed that's bound with another year stays cancelled" with scenarios {
 
 test "a reason is plain text, and can't write over the lines around it" with scenarios {
   with_scripts(() => {
-    expect refusals(["cancel sales/1 a\rb", "restore sales/1 \{sales/1}\u{1b}[A"]) == []
+    expect refusals(["cancel sales/1 a\u{8}b", "restore sales/1 \{sales/1}\u{1b}[A"]) == []
     expect run_command("register office").stdout
       .ends_with("    CANCELLED: a\u{fffd}b\n    RESTORED: \{sales/1}\u{fffd}[A\n")
   })
