@@ -13,7 +13,7 @@
 7. Running an unchanged script again never enters a deed twice, or carries out a statement that an earlier run of it refused.
 8. A number that anyone was shown is never given to another deed, even if an older `head` is put back by itself.
 9. One whole line past the head is committed. Once a command has shown its entry, or anything that rests on it, the entry survives any kill or power cut. A command that can't make sure of that exits with 3.
-10. Wherever standard input is cut off, the office ends up as if only its whole lines had been given.
+10. Wherever standard input, or a named script that isn't an ordinary file, is cut off, the office ends up as if only its whole lines had been given.
 11. In each book, the dates of the uncancelled deeds never go backwards as the numbers rise, however clerks' work overlaps.
 12. Once a book is closed for a year, no deed is ever added to that year or its volumes, and the closing never changes.
 13. Of a book's uncancelled deeds with dates, a closing covers just those of its year, and those since the last closing are all of one year.
@@ -31,7 +31,7 @@
 - Pages start again in a new volume, and numbers don't.
 - A transaction can't commit if one of its deeds is longer than a whole volume.
 - A CR by itself isn't a line ending. Entries that earlier builds saved with a CR in them are still read, and print it as U+FFFD.
-- Any script that's named by a path counts as a file, and needs no last line ending, even if it's a named pipe.
+- A named script is judged by what its path leads to. So `/dev/stdin` needs no last line ending if it comes from a file by `<`.
 - A name, whether of a book, a transaction or a savepoint, is one word with no control characters and none of `{ } # / :`. Names are compared exactly.
 - A script can't begin two transactions with one name, even if the first was rolled back.
 - A savepoint stays set after a rollback to it, and later ones are dropped. Setting one again hides the earlier one with its name.

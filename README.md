@@ -36,8 +36,9 @@ A script has one statement on each line. Blank lines, and lines that begin with 
 A line ends in LF or CR LF. One with text both before and after a CR is a mistake, even if it's a
 comment. A CR with only blanks before or after it is passed over.
 
-On standard input, a last statement with no line ending is a mistake and isn't carried out, since the
-program that was writing it may have died. A script that's named as a file needs no last line ending.
+On standard input, even from `<`, a last statement with no line ending is a mistake and isn't carried
+out, since the program that was writing it may have died. The same goes for a named script that isn't an
+ordinary file, such as `<(…)` or a named pipe. A named ordinary file needs no last line ending.
 
 A script that's an ordinary file, named or given by `<`, is read whole when the run starts, and is run
 as it stood then, whatever is saved over it later. If it changes during that reading, the run exits
@@ -232,7 +233,7 @@ rests on these checks, so it also holds for a journal that the program didn't wr
 **Only tested:**
 - Reading scripts and dates, passing each statement to the right step, and printing answers, registers
   and the binder's copy. Generated scripts are compared with a plain model.
-- That only the whole lines of standard input count. A script is cut off at each of its bytes.
+- That only the whole lines of standard input or a pipe count. A script is cut off at each of its bytes.
 - That a CR hides no statement, in generated scripts.
 - That a script which is saved over is run in one version or not at all. It's saved over at each of a
   run's file operations.

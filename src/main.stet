@@ -77,8 +77,9 @@ fn run(command: Command) -> u8 {
 
 fn run_script(folder: Path, script_path: Path?) -> u8 {
   input = source.open(script_path)
+  is_named_file = script_path is not none and input is :snapshot(_, _)
   var runner = Runner.new(office.open(folder)), exit_code: u8 = 0
-  each_script_line(input, script_path is none, (line_number, line) => {
+  each_script_line(input, is_named_file, (line_number, line) => {
     answer = (runner.run(line) else return) catch failure {
       match failure {
         Refused(refused) => {
@@ -98,9 +99,9 @@ fn run_script(folder: Path, script_path: Path?) -> u8 {
   exit_code
 }
 
-// Standard input ends the same way whether its writer finished or died, so there only a line ending
-// shows that a statement is whole.
-fn each_script_line<E>(take input: Source, is_stdin: Bool, handle: fn(Int, [u8]) fails E) {
+// A pipe ends the same way whether its writer finished or died. So except in an ordinary file
+// that's named, only a line ending shows that a statement is whole.
+fn each_script_line<E>(take input: Source, is_named_file: Bool, handle: fn(Int, [u8]) fails E) {
   var line_number = 0
   loop {
     Line { bytes, has_ending } = input.next_line() else return
@@ -109,7 +110,7 @@ fn each_script_line<E>(take input: Source, is_stdin: Bool, handle: fn(Int, [u8])
     var line = bytes[..]
     if line_number == 1 { line = line.strip_prefix(byte_order_mark) else line }
     if line.trim().has('\r') { fail Mistake { message: "line {line_number}: {cr_in_line}" } }
-    if is_stdin and not has_ending {
+    if not (has_ending or is_named_file) {
       if script.has_statement(line) {
         fail Mistake { message: "line {line_number}: {no_line_ending}" }
       }
