@@ -463,3 +463,72 @@ test "what's left of a longer line isn't taken for an intact one" {
   io.save("office/journal", lines.join([]))
   expect all_records() == [deed("oak")]
 }
+
+type Tear = cut_short | no_ending | garbled | blank | split
+
+fn Tear.apply(self, edit line: List<u8>) {
+  match self {
+    :cut_short => line.truncate(line.size / 2)
+    :no_ending => _ = line.pop()
+    :garbled => line[line.size / 2] ^= 1
+    :blank => line = List.filled(line.size, u8(0))
+    :split => line[line.size / 2] = '\n'
+  }
+}
+
+// Leaves a record "first", and then what a crash made of the line of this one.
+fn create_torn(record: Str, tear: Tear) {
+  create_with(["first", record])
+  var lines = journal_lines()
+  tear.apply(edit lines[1])
+  io.save("office/journal", lines.join([]))
+  restore_head(["first"])
+}
+
+fn bytes_read() -> Int {
+  Disk.read_at.calls.sum(call => if call.result is :ok(n) { n } else { 0 })
+    + Disk.read_at_yielding.calls.sum(call => if call.result is :ok(n) { n } else { 0 })
+}
+
+test "a torn line costs a run one reading of it, whatever the run does" (acts: List<Bool>) {
+  create_torn(deed("long", 4000), each(Tear.all))
+  size = io.read("office/journal").size
+  before = bytes_read()
+
+  var clerk = Clerk.new()
+  clerk.look()
+  for takes_turn in acts.first_items(20) {
+    if takes_turn {
+      _ = clerk.journal.take_turn(_ => {})
+    } else {
+      clerk.look()
+    }
+  }
+
+  clerk.add("last")
+  expect size <= bytes_read() - before < size + size / 10
+  expect all_records() == ["first", "last"]
+}
+
+test "a run that has passed over a torn line notices whatever takes its place" {
+  create_torn(deed("oak"), each(Tear.all))
+  var clerk = Clerk.new()
+  clerk.look()
+
+  // Some of these are just as long as the torn line, and one even has its checksum.
+  record = each(deed("oak"), deed("elm"), deed("ox"), deed("oak", 0), deed("oak", 2))
+  add(record)
+  if each(true, false) { restore_head(["first"]) }
+
+  clerk.add("last")
+  expect clerk.seen == ["first", record, "last"] and all_records() == clerk.seen
+}
+
+test "a run that has passed over a torn line doesn't erase an intact one after it" {
+  create_torn(deed("oak"), each(Tear.all))
+  var clerk = Clerk.new()
+  clerk.look()
+
+  io.open_to_write("office/journal").add("01234567 {deed("elm")}\n")
+  expect clerk.add("last") fails Unreadable.damaged(_)
+}
