@@ -165,7 +165,8 @@ copy and moves the head up, while other runs wait. That takes the right to write
 room for the copy. If it can't be done, the command exits with 3.
 
 Each command reads the whole journal into memory. A million deeds take 200 MB on disk, and about a
-second and up to 1 GB of memory to read.
+second and up to 1 GB of memory to read. A torn line costs a run about one reading of it, however
+many statements its script has. A script that's an ordinary file is held in memory too.
 
 ## What's proved, and what's tested
 
@@ -247,3 +248,4 @@ rests on these checks, so it also holds for a journal that the program didn't wr
 - That the journal reads back as it was written, even by an earlier build, and that damage to the
   files is found, within the limit under "The files". Lines past an old head are harmed at every byte,
   and what a series of power cuts leaves is opened.
+- That a run reads a torn line only once, and still notices what's written in its place.

@@ -8,8 +8,10 @@
 // One whole line past the head is committed too. A crash may have left it, but so may someone who
 // put back an older head after its numbers were shown.
 import crc
+import file_details
 import io
 import json { Json }
+import system { FileTime }
 
 data Head { size: Size, checksum: u32 }
 Head is Json { is_saved = true }
@@ -25,7 +27,12 @@ pub type Journal {
   end: Head = empty,
   line_count: Size = 0,
   last_checked: io.File? = none,  // It's kept open so that no new file can get its identity.
+  ignored: Tail? = none,          // What that file had past the head, if none of it was committed.
 }
+
+// Enough to tell whether what's past the head has changed, without reading it all. A line of the
+// same size may replace a torn one within a tick of the disk's clock, but begins with its checksum.
+data Tail { head: Head, file_size: Int, changed: FileTime, start: List<u8> }
 
 // Keeps other runs out until it's dropped. The journal was read to its end when the turn began.
 pub unique type Turn { _lock: io.Lock }
@@ -130,15 +137,24 @@ fn Journal.check_end(edit self) -> (Head, Head) {
   file = io.open("{@folder}/journal")
   if file.size() < head.size { fail Unreadable.damaged("the journal has lost its end") }
 
-  end = find_end(file, head)
+  // A torn line stays until the next append, and may be too long to read for every statement.
+  is_same_file = @last_checked is some(earlier) and earlier.stat().is_same_file(file.stat())
+  tail = glance_at_tail(file, head)
+  end = if is_same_file and @ignored == tail { head } else { find_end(file, head) }
 
   // Whoever saved the head may have been killed between its rename and its sync. Nobody may show
   // its numbers or add to it while a power cut could still take it back. Even a head that this run
   // has seen may have been lost and mended since, in which case the journal is a new file.
-  is_same_file = @last_checked is some(earlier) and earlier.stat().is_same_file(file.stat())
   if head != @end or not is_same_file { io.sync(@folder) }
   @last_checked = file
+  @ignored = if end == head { tail } else { none }
   (head, end)
+}
+
+fn glance_at_tail(file: io.File, head: Head) -> Tail {
+  metadata = file_details.metadata_of(file)
+  start = file.reader(at: head.size, max_bytes: checksum_digits).read_all()
+  Tail { head, file_size: metadata.size, changed: metadata.changed, start }
 }
 
 // Reads all that's past the head, and returns where the committed lines end. The next append cuts
