@@ -1,7 +1,7 @@
 # Notes
 
 ## Open questions
-- Should a deed be restored if that would bind two years together? Say that a book's only deed of 2026 is cancelled, and 2027 then begins with no closing between them. The dates would be in order, but closing 2026 would take in the deeds of 2027, for good. The ticket doesn't say, so rule 13 is kept and the `restore` is refused.
+None.
 
 ## Rules that must always hold
 1. The deeds in each book are numbered 1, 2, 3 and so on, with no gaps or repeats, whatever work was abandoned.
