@@ -49,7 +49,7 @@ claim never uses files except [
 // So the claims on `settle` cover every entry that's saved.
 claim never uses journal.Journal.append except [Runner.settle]
 
-fn main() -> u8 {
+pub fn main() -> u8 {
   command = cli.read<Command>("deeds") catch e { return cli.report(e) }
   run(command) catch failure {
     match failure {

@@ -5,19 +5,10 @@ import server/scenarios {
   CommandResult, becomes_true, check_all_or_nothing, check_concurrent, main_host, power_loss,
   read_file, run_command, set_disk_fault, start_command, write_file,
 }
-
-// The office starts with the book `sales`, whose volumes have ten pages.
-fn with_office(scene: fn()) {
-  scenarios.run(main, autostart: false, () => {
-    expect run_command("init office") == CommandResult {}
-    expect play(["book sales 10"]) == answers(["book sales has volumes of 10 pages"])
-    scene()
-  })
+import ./end_to_end/helpers {
+  answers, as_before, deed_script, play, printed_marks, refusals, text_of, with_files, with_machine,
+  with_office,
 }
-
-fn text_of(lines: [Str]) -> Text { lines.map(line => "{line}\n").join("") }
-fn play(lines: [Str]) -> CommandResult { run_command("run office", input: text_of(lines)) }
-fn answers(lines: [Str]) -> CommandResult { CommandResult { stdout: text_of(lines) } }
 
 test "numbers are given at commit, and go on in the next run" with scenarios {
   with_office(() => {
@@ -162,7 +153,7 @@ test "wherever standard input is cut off, only its whole lines count" with scena
   whole = given[..given.find_last('\n').map(at => at + 1) else 0]
   rest = given[whole.size..].trim()
 
-  scenarios.run(main, autostart: false, () => {
+  with_machine(() => {
     for folder in ["cut", "whole"] { expect run_command("init {folder}") == CommandResult {} }
     run = run_command("run cut", input: concat([mark, given]))
     plain = run_command("run whole", input: whole)
@@ -279,7 +270,7 @@ test "whenever a script is saved over, one version of it is run, or none" with s
   first = plots("125000")
   second = each("#\n{first}", plots("9000"), plots("999999"), "{first}cancel sales/1 Void\n", "")
   operation = each(1..=150)
-  scenarios.run(main, autostart: false, () => {
+  with_machine(() => {
     for folder in ["office", "first", "second", "neither"] {
       expect run_command("init {folder}") == CommandResult {}
       expect run_command("run {folder}", input: "book sales 10\n").exit_code == 0
@@ -424,8 +415,6 @@ test "running a script again gives the same numbers and enters nothing twice" wi
       .ends_with("No. 3, p. 6: See sales/2 (vol. 1, p. 5)\n")
   })
 }
-
-const as_before = " (as in an earlier run; to try afresh, repeat it as the last line)"
 
 // The first mortgage is refused, since the sale that it cites comes later.
 const mortgage_script = [
@@ -572,14 +561,6 @@ const head_after_sale = `{"size":228,"checksum":145457263}`
 const oak_farm = ["oak: begin", "oak: draft sales 3 Sale of Oak Farm", "oak: commit"]
 const elm_street = ["elm: begin", "elm: draft sales 2 Sale of Elm Street", "elm: commit"]
 
-fn with_files(head: Str, lines: Str, scene: fn()) {
-  with_office(() => {
-    write_file("office/journal", lines)
-    write_file("office/head", head)
-    scene()
-  })
-}
-
 test "the register shows a deed that the head has lost" with scenarios {
   with_files(head_before_sale, text_of(oak_farm_journal[..2]), () => {
     expect run_command("register office") == answers([
@@ -704,7 +685,7 @@ test "whatever fails, a change is made whole or not at all" with scenarios {
 }
 
 test "whatever fails, a new office can be finished" with scenarios {
-  scenarios.run(main, autostart: false, () => {
+  with_machine(() => {
     check_all_or_nothing("init office", reads: ["register office"])
   })
 }
@@ -813,11 +794,6 @@ test "a refusal stands whatever fails, and whoever else runs the script" with sc
   })
 }
 
-// A script that enters one deed of one page.
-fn deed_script(name: Str, book: Str, date: Str, wording: Str = "A deed") -> Text {
-  "{name}: begin\n{name}: draft {book} 1 {wording}\n{name}: commit {date}"
-}
-
 test "a commit gives its date to all of its deeds" with scenarios {
   with_office(() => {
     expect play([
@@ -855,15 +831,6 @@ test "a commit with no deeds is a repeat whatever its date" with scenarios {
     expect play(["elm: begin", "elm: commit {each("", "2027-01-04")}"])
       == answers(["elm: begun", "elm: already committed 0 deeds"])
   })
-}
-
-// Runs the script, and returns the reason for each refusal.
-fn refusals(lines: [Str]) -> List<Text> {
-  run = play(lines)
-  reasons =
-    run.stdout.lines().filter_map(line => line.cut_text(" refused: ").1.map(why => copy why))
-  expect run.exit_code == if reasons.is_empty() { 0 } else { 1 }
-  reasons
 }
 
 test "a date can't be before that of the book's last uncancelled deed" with scenarios {
@@ -1394,12 +1361,6 @@ test "a deed is restored only between the dates of its neighbours, or on one" wi
       expect reasons == []
     }
   })
-}
-
-fn printed_marks() -> List<Text> {
-  run = run_command("register office")
-  expect run.exit_code == 0
-  run.stdout.lines().filter_map(line => line.strip_prefix("    ").map(mark => copy mark))
 }
 
 // Like `with_open_year`, but sales/1 is cancelled. The script `restore` restores it, `cancel`
