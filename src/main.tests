@@ -9,6 +9,11 @@ import ./end_to_end/helpers {
   answers, as_before, deed_script, play, printed_marks, refusals, text_of, with_files, with_machine,
   with_office,
 }
+import ./end_to_end/journals {
+  empty_head, four_sales_journal, head_after_sale, head_before_sale, oak_farm_journal,
+  old_mill_head, old_mill_journal, stray_cr_head, stray_cr_journal, void_sale_head,
+  void_sale_journal, withdrawn_sale_head, withdrawn_sale_journal,
+}
 
 test "numbers are given at commit, and go on in the next run" with scenarios {
   with_office(() => {
@@ -117,7 +122,7 @@ fn no_ending(line_number: Int) -> Text {
 
 test "a last statement needs a line ending on standard input, but not in a file" with scenarios {
   command = each("run office", "run office -")
-  with_files(`{"size":0,"checksum":0}`, "", () => {
+  with_files(empty_head, "", () => {
     expect run_command(command, input: "book loans 50\nbook sales 10") == CommandResult {
       exit_code: 2,
       stdout: "book loans has volumes of 50 pages\n",
@@ -176,15 +181,8 @@ fn stray_cr(line_number: Int) -> Text {
   "deeds: line {line_number}: it has text on both sides of a CR; end each line with LF or CR LF\n"
 }
 
-// An earlier build let a CR into this wording.
-const journal_with_cr = [
-  `9a6cc2c5 {"book":{"name":"sales","volume_pages":100}}`,
-  `2a081599 {"commit":{"transaction":"oak","deeds":[{"book":"sales","position":{"number":1,"volume":1,"first_page":1,"last_page":1},"wording":[{"words":"Sale of\rOak"}]}]}}`,
-  `87186a59 {"commit":{"transaction":"elm","deeds":[{"book":"sales","position":{"number":2,"volume":1,"first_page":2,"last_page":2},"wording":[{"words":"Sale of Elm"}]}]}}`,
-]
-
 test "a line with text on both sides of a CR is a mistake, even a comment" with scenarios {
-  with_files(`{"size":393,"checksum":2266524249}`, text_of(journal_with_cr), () => {
+  with_files(stray_cr_head, text_of(stray_cr_journal), () => {
     write_file("monday", "book wills 20\ncancel sales/1 Withdrawn\rcancel sales/2 Withdrawn\r")
     expect run_command("run office monday") == CommandResult {
       exit_code: 2,
@@ -526,18 +524,10 @@ test "other deeds can't be committed under a name that's taken" with scenarios {
   })
 }
 
-// Earlier builds wrote these bytes. If they stop being read this way, so will real offices.
-const saved_journal = [
-  `82cb8031 {"book":{"name":"sales","volume_pages":10}}`,
-  `daeba516 {"commit":{"transaction":"elm","deeds":[{"book":"sales","position":{"number":1,"volume":1,"first_page":1,"last_page":4},"wording":[{"words":"See "},{"citation":{"book":"sales","number":1}}]}]}}`,
-  `d99687d0 {"cancel":{"deed":{"book":"sales","number":1},"reason":"Void"}}`,
-  `5d1633fd {"refusal":{"fingerprint":"966e46f9b849daf0b54ec67ab04fc7c1d1bf48bbf6c0fbf090fb67abe234b6b4","reason":"sales/2 doesn't exist"}}`,
-]
-
 test "an office that an earlier build saved is still read" with scenarios {
   with_office(() => {
-    write_file("office/journal", text_of(saved_journal))
-    write_file("office/head", `{"size":466,"checksum":1561736189}`)
+    write_file("office/journal", text_of(void_sale_journal))
+    write_file("office/head", void_sale_head)
 
     expect run_command("register office") == answers([
       "Book sales: 1 deed, in volumes of 10 pages",
@@ -550,14 +540,6 @@ test "an office that an earlier build saved is still read" with scenarios {
   })
 }
 
-const oak_farm_journal = [
-  `9a6cc2c5 {"book":{"name":"sales","volume_pages":100}}`,
-  `08ab806f {"commit":{"transaction":"oak","deeds":[{"book":"sales","position":{"number":1,"volume":1,"first_page":1,"last_page":3},"wording":[{"words":"Sale of Oak Farm"}]}]}}`,
-  `724b2bd6 {"cancel":{"deed":{"book":"sales","number":1},"reason":"The buyer withdrew"}}`,
-]
-
-const head_before_sale = `{"size":54,"checksum":2590819013}`
-const head_after_sale = `{"size":228,"checksum":145457263}`
 const oak_farm = ["oak: begin", "oak: draft sales 3 Sale of Oak Farm", "oak: commit"]
 const elm_street = ["elm: begin", "elm: draft sales 2 Sale of Elm Street", "elm: commit"]
 
@@ -625,21 +607,13 @@ test "a line past the head isn't committed without its line ending" with scenari
   })
 }
 
-const four_sales = [
-  `9a6cc2c5 {"book":{"name":"sales","volume_pages":100}}`,
-  `02952dea {"commit":{"transaction":"oak","deeds":[{"book":"sales","position":{"number":1,"volume":1,"first_page":1,"last_page":1},"wording":[{"words":"Sale of Oak"}]}]}}`,
-  `3b44f81f {"commit":{"transaction":"elm","deeds":[{"book":"sales","position":{"number":2,"volume":1,"first_page":2,"last_page":2},"wording":[{"words":"Sale of Elm"}]}]}}`,
-  `7eab51d0 {"commit":{"transaction":"ash","deeds":[{"book":"sales","position":{"number":3,"volume":1,"first_page":3,"last_page":3},"wording":[{"words":"Sale of Ash"}]}]}}`,
-  `b8753561 {"commit":{"transaction":"fir","deeds":[{"book":"sales","position":{"number":4,"volume":1,"first_page":4,"last_page":4},"wording":[{"words":"Sale of Fir"}]}]}}`,
-]
-
 const yew = ["yew: begin", "yew: draft sales 1 Sale of Yew", "yew: commit"]
 
 test "a bad line past the head is damage if an intact one follows" with scenarios {
   command = each("register office", "run office")
   lines = each(
-    text_of(four_sales).replace("Oak", "Oax"),
-    text_of(four_sales[..4]).replace("3b44f81f", "0b44f81f"),
+    text_of(four_sales_journal).replace("Oak", "Oax"),
+    text_of(four_sales_journal[..4]).replace("3b44f81f", "0b44f81f"),
   )
 
   with_files(head_before_sale, lines, () => {
@@ -653,7 +627,7 @@ test "a bad line past the head is damage if an intact one follows" with scenario
 }
 
 test "a bad last line past the head is taken for a torn one" with scenarios {
-  with_files(head_before_sale, text_of(four_sales[..3]).replace("Elm", "Elx"), () => {
+  with_files(head_before_sale, text_of(four_sales_journal[..3]).replace("Elm", "Elx"), () => {
     expect play(yew) == answers([
       "yew: begun",
       "yew: drafted yew#1",
@@ -935,14 +909,8 @@ test "a closing that was refused never closes the year that's begun since" with 
   })
 }
 
-const old_mill_journal = [
-  `9a6cc2c5 {"book":{"name":"sales","volume_pages":100}}`,
-  `b13ba892 {"book":{"name":"loans","volume_pages":50}}`,
-  `2a63b95e {"commit":{"transaction":"old","deeds":[{"book":"sales","position":{"number":1,"volume":1,"first_page":1,"last_page":10},"wording":[{"words":"Sale of the Old Mill"}]}]}}`,
-]
-
 test "an old office takes dates, is closed, and prints the binder's copy" with scenarios {
-  with_files(`{"size":286,"checksum":711178590}`, text_of(old_mill_journal), () => {
+  with_files(old_mill_head, text_of(old_mill_journal), () => {
     first = play([
       "oak: begin",
       `oak: draft sales 30 Sale of Oak Farm, paid for by {#2}`,
@@ -1044,7 +1012,7 @@ test "an old office takes dates, is closed, and prints the binder's copy" with s
 }
 
 test "a mistyped date is cured by cancelling its deed, and years may be skipped" with scenarios {
-  with_files(`{"size":0,"checksum":0}`, "", () => {
+  with_files(empty_head, "", () => {
     run = play([
       "book wills 10",
       "a: begin",
@@ -1168,15 +1136,8 @@ test "a date's refusal that the head has lost stands once the year is closed" wi
   })
 }
 
-const withdrawn_sale_journal = [
-  `9a6cc2c5 {"book":{"name":"sales","volume_pages":100}}`,
-  `5e74da20 {"commit":{"transaction":"oak","deeds":[{"book":"sales","position":{"number":1,"volume":1,"first_page":1,"last_page":30},"wording":[{"words":"Sale of Oak Farm"}],"date":"2026-03-02"}]}}`,
-  `52bd0ee8 {"commit":{"transaction":"elm","deeds":[{"book":"sales","position":{"number":2,"volume":1,"first_page":31,"last_page":35},"wording":[{"words":"Sale of Elm Street, next to "},{"citation":{"book":"sales","number":1}}],"date":"2026-03-05"}]}}`,
-  `b068b863 {"cancel":{"deed":{"book":"sales","number":1},"reason":"The buyer withdrew"}}`,
-]
-
 test "an old office's deeds are restored, and the binder's copy shows each step" with scenarios {
-  with_files(`{"size":585,"checksum":2959652963}`, text_of(withdrawn_sale_journal), () => {
+  with_files(withdrawn_sale_head, text_of(withdrawn_sale_journal), () => {
     first = play([
       "restore sales/1 Wrong number",
       "cancel sales/2 The buyer withdrew",
