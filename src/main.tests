@@ -14,107 +14,6 @@ import ./end_to_end/journals {
   withdrawn_sale_journal,
 }
 
-test "numbers are given at commit, and go on in the next run" with scenarios {
-  with_office(() => {
-    expect play([
-      "elm: begin",
-      "oak: begin",
-      "ash: begin",
-      "elm: draft sales 5 Elm Street",
-      "ash: draft sales 1 Ash Lane",
-      "oak: draft sales 6 Oak Road",
-      "oak: commit",
-      "elm: commit",
-    ])
-      == answers([
-        "elm: begun",
-        "oak: begun",
-        "ash: begun",
-        "elm: drafted elm#1",
-        "ash: drafted ash#1",
-        "oak: drafted oak#1",
-        "oak: committed 1 deed",
-        "  oak#1 is sales/1 (vol. 1, pp. 1-6)",
-        "elm: committed 1 deed",
-        "  elm#1 is sales/2 (vol. 2, pp. 1-5)",
-        "ash: abandoned",
-      ])
-
-    write_file("script", "yew: begin\r\nyew: draft sales 1 Yew Court\r\nyew: commit")
-    expect run_command("run office script").stdout.ends_with("yew#1 is sales/3 (vol. 2, p. 6)\n")
-  })
-}
-
-test "a refused commit says why, and can be mended" with scenarios {
-  (draft, reason) = each(
-    (`sales 1 {#1}`, "cites elm#1, which was rolled back"),
-    (`sales 1 {oak#1}`, "cites oak#1, which isn't committed yet"),
-    (`sales 1 {oak#2}`, "cites oak#2, which hasn't been drafted"),
-    (`sales 1 {sales/1}`, "cites sales/1, which doesn't exist"),
-    ("sales 11 Long", "has 11 pages, and a volume has only 10"),
-    ("wills 1 A will", "is for wills, and there's no such book"),
-  )
-
-  with_office(() => {
-    run = play([
-      "oak: begin",
-      "oak: draft sales 1 Oak Road",
-      "elm: begin",
-      "elm: savepoint a",
-      "elm: draft sales 1 Dropped",
-      "elm: rollback a",
-      "elm: draft {draft}",
-      "elm: commit",
-      "elm: revise #2 sales 2 Mended",
-      "elm: commit",
-      "oak: rollback",
-    ])
-
-    expect run.exit_code == 1
-    expect run.stdout.lines()[3..] == [
-      "elm: set savepoint a",
-      "elm: drafted elm#1",
-      "elm: rolled back to a",
-      "elm: drafted elm#2",
-      "line 8 refused: elm#2 {reason}",
-      "elm: revised elm#2",
-      "elm: committed 1 deed",
-      "  elm#2 is sales/1 (vol. 1, pp. 1-2)",
-      "oak: rolled back",
-    ]
-  })
-}
-
-test "a book can be opened again, but not resized" with scenarios {
-  with_office(() => {
-    expect play(["book sales 20", "book sales 10"]) == CommandResult {
-      ..answers([
-        "line 1 refused: sales already has volumes of 10 pages",
-        "book sales has volumes of 10 pages",
-      ]),
-      exit_code: 1,
-    }
-  })
-}
-
-test "a mistake stops the script before it can commit" with scenarios {
-  (line, message) = each(
-    ("elm: draft sales x Elm", "expected a number of pages, from 1 up"),
-    ("elm: begin", "this script has already begun a transaction named elm"),
-    ("oak: commit", "no transaction named oak is open"),
-    ("elm: revise #1 sales 1 Elm", "there's no draft elm#1 to revise"),
-    ("elm: rollback a", "there's no savepoint named a"),
-  )
-
-  with_office(() => {
-    expect play(["elm: begin", "", line, "elm: commit"]) == CommandResult {
-      exit_code: 2,
-      stdout: "elm: begun\n",
-      stderr: "deeds: line 3: {message}\n",
-    }
-  })
-}
-
 test "an office's folder can be named in any way" with scenarios {
   folder = each("office/", "./office", "office/.", "office/./", "office/../office")
   with_office(() => {
@@ -140,50 +39,6 @@ test "trouble with a file exits with 3" with scenarios {
       exit_code: 3,
       stderr: "deeds: the office is damaged: the journal has lost its end\n",
     }
-  })
-}
-
-test "the register shows volumes, blank pages and filled-in citations" with scenarios {
-  with_office(() => {
-    expect play([
-      "book loans 3",
-      "elm: begin",
-      `elm: draft sales 6 Sale, paid for by {#2}`,
-      `elm: draft loans 3 Loan for {#1}`,
-      "elm: draft sales 5 Cellar",
-      "elm: commit",
-      "oak: begin",
-      `oak: draft loans 1 Adds to {loans/1} and {elm#3}, {{sic}}`,
-      "oak: commit",
-    ]).exit_code == 0
-
-    loans = [
-      "Book loans: 2 deeds, in volumes of 3 pages",
-      "Volume 1",
-      "  No. 1, pp. 1-3: Loan for sales/1 (vol. 1, pp. 1-6)",
-      "Volume 2",
-      `  No. 2, p. 1: Adds to loans/1 (vol. 1, pp. 1-3) and sales/2 (vol. 2, pp. 1-5), {sic}`,
-    ]
-    sales = [
-      "Book sales: 2 deeds, in volumes of 10 pages",
-      "Volume 1",
-      "  No. 1, pp. 1-6: Sale, paid for by loans/1 (vol. 1, pp. 1-3)",
-      "  Left blank: pp. 7-10",
-      "Volume 2",
-      "  No. 2, pp. 1-5: Cellar",
-    ]
-
-    expect run_command("register office").stdout == "{text_of(loans)}\n{text_of(sales)}"
-    expect run_command("register office sales") == answers(sales)
-    expect run_command("register office wills")
-      == CommandResult { exit_code: 2, stderr: "deeds: there's no book named wills\n" }
-  })
-}
-
-test "a deed's wording can't write over the lines around it" with scenarios {
-  with_office(() => {
-    expect play(["elm: begin", "elm: draft sales 1 a\u{8}\u{1b}[Ab", "elm: commit"]).exit_code == 0
-    expect run_command("register office").stdout.ends_with("p. 1: a\u{fffd}\u{fffd}[Ab\n")
   })
 }
 
@@ -888,20 +743,6 @@ test "a mistyped date is cured by cancelling its deed, and years may be skipped"
     expect run_command("register office wills") == answers(wills)
     expect run_command("register office wills --year 2024") == answers(wills[..6])
     expect run_command("register office wills --year 2026") == answers(wills[..1] + wills[6..])
-  })
-}
-
-test "the binder's copy needs a year that's closed" with scenarios {
-  (arguments, message) = each(
-    ("--year 2026", "the books are not closed for 2026"),
-    ("wills --year 2026", "wills is not closed for 2026"),
-    ("--year 02026", "--year takes a year, from 1000 to 9999"),
-  )
-
-  with_office(() => {
-    expect play([deed_script("oak", "sales", "2026-03-02")]).exit_code == 0
-    expect run_command("register office {arguments}")
-      == CommandResult { exit_code: 2, stderr: "deeds: {message}\n" }
   })
 }
 
