@@ -1,6 +1,6 @@
 // The printed register, and the binder's copy.
 import server/scenarios { CommandResult, run_command }
-import ./helpers { answers, deed_script, play, text_of, with_office }
+import ./helpers { answers, deed_script, play, refusals, text_of, with_office }
 
 test "the register shows volumes, blank pages and filled-in citations" with scenarios {
   with_office(() => {
@@ -43,6 +43,15 @@ test "a deed's wording can't write over the lines around it" with scenarios {
   with_office(() => {
     expect play(["elm: begin", "elm: draft sales 1 a\u{8}\u{1b}[Ab", "elm: commit"]).exit_code == 0
     expect run_command("register office").stdout.ends_with("p. 1: a\u{fffd}\u{fffd}[Ab\n")
+  })
+}
+
+test "a reason is plain text, and can't write over the lines around it" with scenarios {
+  with_office(() => {
+    expect refusals([deed_script("yew", "sales", "")]) == []
+    expect refusals(["cancel sales/1 a\u{8}b", "restore sales/1 \{sales/1}\u{1b}[A"]) == []
+    expect run_command("register office").stdout
+      .ends_with("    CANCELLED: a\u{fffd}b\n    RESTORED: \{sales/1}\u{fffd}[A\n")
   })
 }
 
