@@ -1,7 +1,7 @@
 // Cancelling and restoring deeds.
 import server/scenarios { CommandResult, run_command }
 import ./helpers { answers, deed_script, play, refusals, text_of, with_files, with_office }
-import ./journals { withdrawn_sale_head, withdrawn_sale_journal }
+import ./journals { empty_head, withdrawn_sale_head, withdrawn_sale_journal }
 
 test "a cancelled deed keeps its number and its pages" with scenarios {
   with_office(() => {
@@ -209,5 +209,50 @@ test "a deed that's bound with another year stays cancelled" with scenarios {
       "restore sales/2 Sound",
       "restore sales/3 Sound",
     ]) == ["sales/2 is bound with 2026, and is dated in another year"]
+  })
+}
+
+test "the reason to refuse a restoration changes as its book goes on" with scenarios {
+  with_files(empty_head, "", () => {
+    run = play([
+      "book wills 10",
+      "a: begin",
+      "a: draft wills 1 A will",
+      "a: commit 2026-03-05",
+      "cancel wills/1 Void",
+      "b: begin",
+      "b: draft wills 1 A codicil",
+      "b: commit 2026-03-04",
+      "restore wills/1 Sound",
+      "cancel wills/2 Void",
+      "c: begin",
+      "c: draft wills 1 A new will",
+      "c: commit 2027-01-04",
+      "restore wills/1 Sound",
+      "close wills 2027",
+      "restore wills/1 Sound",
+    ])
+    expect run.exit_code == 1
+    expect run.stdout == text_of([
+      "book wills has volumes of 10 pages",
+      "a: begun",
+      "a: drafted a#1",
+      "a: committed 1 deed",
+      "  a#1 is wills/1 (vol. 1, p. 1)",
+      "wills/1 is cancelled",
+      "b: begun",
+      "b: drafted b#1",
+      "b: committed 1 deed",
+      "  b#1 is wills/2 (vol. 1, p. 2)",
+      "line 9 refused: wills/1 would be out of date order: wills/2 is dated 2026-03-04",
+      "wills/2 is cancelled",
+      "c: begun",
+      "c: drafted c#1",
+      "c: committed 1 deed",
+      "  c#1 is wills/3 (vol. 1, p. 3)",
+      "line 14 refused: wills/1 would be bound with another year: wills/3 is dated 2027-01-04",
+      "wills is closed for 2027: 3 deeds, Nos. 1-3",
+      "line 16 refused: wills/1 is bound with 2027, and is dated in another year",
+    ])
   })
 }

@@ -1,7 +1,10 @@
 // Running a statement again: what went through isn't entered twice, and what was refused stays so.
 import tasks
-import server/scenarios { main_host, power_loss, read_file, run_command }
-import ./helpers { answers, as_before, deed_script, play, printed_marks, refusals, with_office }
+import server/scenarios { CommandResult, main_host, power_loss, read_file, run_command }
+import ./helpers {
+  answers, as_before, deed_script, play, printed_marks, refusals, text_of, with_machine,
+  with_office,
+}
 
 test "running a script again gives the same numbers and enters nothing twice" with scenarios {
   elm = ["elm: begin", `elm: draft sales 4 See {#2}`, "elm: draft sales 1 Cellar", "elm: commit"]
@@ -18,6 +21,93 @@ test "running a script again gives the same numbers and enters nothing twice" wi
     ]
     expect run_command("register office").stdout
       .ends_with("No. 3, p. 6: See sales/2 (vol. 1, p. 5)\n")
+  })
+}
+
+test "a commit that was mended is refused and mended in the same way again" with scenarios {
+  script = [
+    "book sales 10",
+    "elm: begin",
+    "oak: begin",
+    `oak: draft sales 6 Oak Farm {{sic}}`,
+    `elm: draft sales 4 Elm Street, beside {oak#1}`,
+    "elm: savepoint cellar",
+    "elm: draft sales 2 Cellar",
+    "elm: revise #1 sales 9 Elm Street and its cellar",
+    "elm: rollback cellar",
+    `elm: draft sales 1 Way to {#2}`,
+    "elm: commit",
+    "oak: commit",
+    "elm: commit",
+    `elm: revise #3 sales 11 Way to {#1}`,
+    "elm: commit",
+    `elm: revise #3 sales 1 Way to {#1}`,
+    "elm: commit",
+    "book sales 20",
+  ]
+
+  with_machine(() => {
+    expect run_command("init office") == CommandResult {}
+    first = play(script)
+    expect first.exit_code == 1
+    expect first.stdout == text_of([
+      "book sales has volumes of 10 pages",
+      "elm: begun",
+      "oak: begun",
+      "oak: drafted oak#1",
+      "elm: drafted elm#1",
+      "elm: set savepoint cellar",
+      "elm: drafted elm#2",
+      "elm: revised elm#1",
+      "elm: rolled back to cellar",
+      "elm: drafted elm#3",
+      "line 11 refused: elm#1 cites oak#1, which isn't committed yet",
+      "oak: committed 1 deed",
+      "  oak#1 is sales/1 (vol. 1, pp. 1-6)",
+      "line 13 refused: elm#3 cites elm#2, which was rolled back",
+      "elm: revised elm#3",
+      "line 15 refused: elm#3 has 11 pages, and a volume has only 10",
+      "elm: revised elm#3",
+      "elm: committed 2 deeds",
+      "  elm#1 is sales/2 (vol. 1, pp. 7-10)",
+      "  elm#3 is sales/3 (vol. 2, p. 1)",
+      "line 18 refused: sales already has volumes of 10 pages",
+    ])
+
+    again = play(script)
+    expect again.exit_code == 1
+    expect again.stdout == text_of([
+      "book sales has volumes of 10 pages",
+      "elm: begun",
+      "oak: begun",
+      "oak: drafted oak#1",
+      "elm: drafted elm#1",
+      "elm: set savepoint cellar",
+      "elm: drafted elm#2",
+      "elm: revised elm#1",
+      "elm: rolled back to cellar",
+      "elm: drafted elm#3",
+      "line 11 refused: elm#1 cites oak#1, which isn't committed yet{as_before}",
+      "oak: already committed 1 deed",
+      "  oak#1 is sales/1 (vol. 1, pp. 1-6)",
+      "line 13 refused: elm#3 cites elm#2, which was rolled back{as_before}",
+      "elm: revised elm#3",
+      "line 15 refused: elm#3 has 11 pages, and a volume has only 10{as_before}",
+      "elm: revised elm#3",
+      "elm: already committed 2 deeds",
+      "  elm#1 is sales/2 (vol. 1, pp. 7-10)",
+      "  elm#3 is sales/3 (vol. 2, p. 1)",
+      "line 18 refused: sales already has volumes of 10 pages{as_before}",
+    ])
+
+    expect run_command("register office") == answers([
+      "Book sales: 3 deeds, in volumes of 10 pages",
+      "Volume 1",
+      `  No. 1, pp. 1-6: Oak Farm {sic}`,
+      "  No. 2, pp. 7-10: Elm Street, beside sales/1 (vol. 1, pp. 1-6)",
+      "Volume 2",
+      "  No. 3, p. 1: Way to sales/2 (vol. 1, pp. 7-10)",
+    ])
   })
 }
 

@@ -1,6 +1,6 @@
 // Opening books, and drafting and committing deeds.
-import server/scenarios { CommandResult, run_command, write_file }
-import ./helpers { answers, play, with_office }
+import server/scenarios { CommandResult, read_file, run_command, write_file }
+import ./helpers { answers, deed_script, play, printed_marks, refusals, with_office }
 
 test "a book can be opened again, but not resized" with scenarios {
   with_office(() => {
@@ -100,5 +100,34 @@ test "a mistake stops the script before it can commit" with scenarios {
       stdout: "elm: begun\n",
       stderr: "deeds: line 3: {message}\n",
     }
+  })
+}
+
+test "transactions that are left open are abandoned, in the order of their names" with scenarios {
+  with_office(() => {
+    before = read_file("office/journal")
+    script = "\u{feff}yew: begin\r\nash: begin\r\nyew: draft sales 3 Yew Court\r\n"
+    expect run_command("run office", input: script) == answers([
+      "yew: begun",
+      "ash: begun",
+      "yew: drafted yew#1",
+      "ash: abandoned",
+      "yew: abandoned",
+    ])
+    expect read_file("office/journal") == before
+  })
+}
+
+test "a script can't use a transaction's name again after a rollback" with scenarios {
+  with_office(() => {
+    expect refusals([deed_script("oak", "sales", "")]) == []
+    run = play(["fir: begin", "fir: rollback", "fir: begin", "cancel sales/1 Never reached"])
+    expect run == CommandResult {
+      exit_code: 2,
+      stdout: "fir: begun\nfir: rolled back\n",
+      stderr: "deeds: line 3: this script has already begun a transaction named fir\n",
+    }
+
+    expect printed_marks() == []
   })
 }
