@@ -332,31 +332,23 @@ pub fn Book.add(edit self, take deed: Deed) -> Bool {
   true
 }
 
-pub fn Book.cancel(edit self, number: Int, reason: Str) {
-  proved require 1 <= number <= @deeds.size and not @has_mark(number, :cancelled(reason))
-  claim @history(number) == (old self).history(number) + [Mark.cancelled(reason)]
+// Writes the mark below the deed's earlier ones.
+pub fn Book.add_mark(edit self, number: Int, take mark: Mark) {
+  proved require 1 <= number <= @deeds.size and not @has_mark(number, mark)
+  proved require mark is :cancelled(_) or @takes_back(number)
+  claim @history(number) == (old self).history(number) + [old mark]
   claim every other: Int {
     other == number or @history(other) == (old self).history(other)
   }
 
   claim @volume_pages == old @volume_pages and @deeds == old @deeds and @closings == old @closings
 
-  @marks.get_or_insert(number, Set()).put(:cancelled(reason))
-  _ = @dated.remove(number)
-}
-
-pub fn Book.restore(edit self, number: Int, reason: Str) {
-  proved require 1 <= number <= @deeds.size and not @has_mark(number, :restored(reason))
-  proved require @takes_back(number)
-  claim @history(number) == (old self).history(number) + [Mark.restored(reason)]
-  claim every other: Int {
-    other == number or @history(other) == (old self).history(other)
+  match mark {
+    :cancelled(_) => _ = @dated.remove(number)
+    :restored(_) => if @deeds[number - 1].date is not none { _ = @dated.put(number, ()) }
   }
 
-  claim @volume_pages == old @volume_pages and @deeds == old @deeds and @closings == old @closings
-
-  @marks.get_or_insert(number, Set()).put(:restored(reason))
-  if @deeds[number - 1].date is not none { _ = @dated.put(number, ()) }
+  @marks.get_or_insert(number, Set()).put(mark)
 }
 
 // Closes the book for the year if it can be, and returns whether it was.

@@ -1,19 +1,18 @@
 // Decides the statements that depend on the register. It saves nothing itself.
 part proofs/reruns
 
-import ./book { DeedId, RestoreFault }
+import ./book { DeedId, Mark, RestoreFault }
 import ./calendar { Date }
 import ./dating { BadDate }
 import ./display
 import ./numbering { BadDraft }
-import ./register { Cancellation, Entry, NewBook, Refusal, Register, Restoration, YearEnd }
+import ./register { Entry, NewBook, Refusal, Register, YearEnd, mark_entry }
 import ./session { NameTaken, Receipt, Session }
 import ./transaction { Placeholder }
 
 pub type Request =
   | book(NewBook)
-  | cancel(Cancellation)
-  | restore(Restoration)
+  | mark(DeedId, Mark)
   | close(YearEnd)
   | commit(transaction: Text, Date?)
 
@@ -79,13 +78,12 @@ pub fn decide(
         and result.is_refusal
           == (register.books.get(new_book.name) is some(book)
             and book.volume_pages != new_book.volume_pages)
-      :cancel(cancellation) => succeeds
+      :mark(deed, :cancelled(_)) => succeeds
         and result.is_refusal
-          == (register.deed(cancellation.deed) is none
-            or (register.is_cancelled(cancellation.deed) and not is_done(request, register)))
-      :restore(restoration) => succeeds
-        and result.is_refusal
-          != (is_done(request, register) or register.can_restore(restoration.deed))
+          == (register.deed(deed) is none
+            or (register.is_cancelled(deed) and not is_done(request, register)))
+      :mark(deed, :restored(_)) =>
+        succeeds and result.is_refusal != (is_done(request, register) or register.can_restore(deed))
       :close(end) => succeeds
         and result.is_refusal
           != (register.books.get(end.book) is some(book)
@@ -128,8 +126,10 @@ spec fn carries_out(entry: Entry?, request: Request, register: Register) -> Bool
   if is_done(request, register) { return entry is none }
   match request {
     :book(asked) => entry is some(:book(saved)) and saved == asked
-    :cancel(asked) => entry is some(:cancel(saved)) and saved == asked
-    :restore(asked) => entry is some(:restore(saved)) and saved == asked
+    :mark(deed, :cancelled(reason)) =>
+      entry is some(:cancel(saved)) and saved.deed == deed and saved.reason == reason
+    :mark(deed, :restored(reason)) =>
+      entry is some(:restore(saved)) and saved.deed == deed and saved.reason == reason
     :close(asked) => entry is some(:close(saved)) and saved == asked
     :commit(name, date) => entry is some(:commit(saved))
       and saved.transaction == name
@@ -140,8 +140,7 @@ spec fn carries_out(entry: Entry?, request: Request, register: Register) -> Bool
 spec fn is_done(request: Request, register: Register) -> Bool {
   match request {
     :book(new_book) => register.books.has(new_book.name)
-    :cancel(cancellation) => register.has_mark(cancellation.deed, :cancelled(cancellation.reason))
-    :restore(restoration) => register.has_mark(restoration.deed, :restored(restoration.reason))
+    :mark(deed, mark) => register.has_mark(deed, mark)
     :close(end) => register.books.get(end.book) is some(book) and book.is_closed(end.year)
     :commit(name, _) => register.commits.has(name)
   }
@@ -150,8 +149,7 @@ spec fn is_done(request: Request, register: Register) -> Bool {
 fn grant(request: Request, register: Register, edit session: Session) -> Decision {
   match request {
     :book(new_book) => open_book(new_book, register)
-    :cancel(cancellation) => cancel(cancellation, register)
-    :restore(restoration) => restore(restoration, register)
+    :mark(deed, mark) => mark_deed(deed, mark, register)
     :close(end) => close(end, register)
     :commit(name, date) => commit(name, date, register, edit session)
   }
@@ -168,47 +166,29 @@ fn open_book(new_book: NewBook, register: Register) -> Decision {
   Decision { entry: none, answer }
 }
 
-fn cancel(cancellation: Cancellation, register: Register) -> Decision {
-  Cancellation { deed, reason } = cancellation
+fn mark_deed(deed: DeedId, mark: Mark, register: Register) -> Decision {
   name = display.deed_id(deed)
   if register.deed(deed) is none { fail Refused { reason: "{name} doesn't exist" } }
 
-  answer = "{name} is cancelled"
-  if register.has_mark(deed, :cancelled(reason)) {
-    undone = "{name} was cancelled, and has since been restored"
-    return Decision {
-      entry: none,
-      answer: if register.is_cancelled(deed) { answer } else { undone },
+  // A mark that the deed has ever had is a repeat, however the deed stands now.
+  is_cancelled = register.is_cancelled(deed)
+  if register.has_mark(deed, mark) {
+    return Decision { entry: none, answer: "{name} {describe_mark(mark, is_cancelled)}" }
+  }
+
+  cancels = mark is :cancelled(_)
+  if cancels {
+    if is_cancelled {
+      fail Refused { reason: "{name} is already cancelled, for another reason" }
+    }
+  } else {
+    if not is_cancelled { fail Refused { reason: "{name} isn't cancelled" } }
+    if register.books[deed.book].restore_fault(deed.number) is some(fault) {
+      fail Refused { reason: "{name} {explain_restore(deed.book, fault)}" }
     }
   }
 
-  if register.is_cancelled(deed) {
-    fail Refused { reason: "{name} is already cancelled, for another reason" }
-  }
-
-  Decision { entry: Entry.cancel(cancellation), answer }
-}
-
-fn restore(restoration: Restoration, register: Register) -> Decision {
-  Restoration { deed, reason } = restoration
-  name = display.deed_id(deed)
-  if register.deed(deed) is none { fail Refused { reason: "{name} doesn't exist" } }
-
-  answer = "{name} is restored"
-  if register.has_mark(deed, :restored(reason)) {
-    undone = "{name} was restored, and has since been cancelled"
-    return Decision {
-      entry: none,
-      answer: if register.is_cancelled(deed) { undone } else { answer },
-    }
-  }
-
-  if not register.is_cancelled(deed) { fail Refused { reason: "{name} isn't cancelled" } }
-  if register.books[deed.book].restore_fault(deed.number) is some(fault) {
-    fail Refused { reason: "{name} {explain_restore(deed.book, fault)}" }
-  }
-
-  Decision { entry: Entry.restore(restoration), answer }
+  Decision { entry: mark_entry(deed, mark), answer: "{name} {describe_mark(mark, cancels)}" }
 }
 
 fn close(end: YearEnd, register: Register) -> Decision {
@@ -244,6 +224,14 @@ fn describe(receipt: Receipt) -> Text {
   }
 
   text
+}
+
+// What's said of a deed that has this mark.
+table describe_mark(mark: Mark, is_cancelled: Bool) -> Str {
+  :cancelled(_) | true  => "is cancelled"
+  :cancelled(_) | false => "was cancelled, and has since been restored"
+  :restored(_)  | false => "is restored"
+  :restored(_)  | true  => "was restored, and has since been cancelled"
 }
 
 fn explain(name: Str, bad: BadDraft, session: Session) -> Text {

@@ -7,21 +7,29 @@ import ./position { Pages, Position, follows, is_within_volume }
 pub type Entry =
   | book(NewBook)
   | commit(Commit)
-  | cancel(Cancellation)
+  | cancel(SavedMark)
   | refusal(Refusal)
   | close(YearEnd)
-  | restore(Restoration)
+  | restore(SavedMark)
 
 pub Entry is Json { is_saved = true }
 
 pub data NewBook { name: Text, volume_pages: Pages }
 pub data Commit { transaction: Text, deeds: List<Deed> }
-pub data Cancellation { deed: DeedId, reason: Text }
-pub data Restoration { deed: DeedId, reason: Text }
 pub data YearEnd { book: Text, year: Year }
+
+// A `Mark` as the journal has it, where the entry's case says which kind it is.
+pub data SavedMark { deed: DeedId, reason: Text }
 
 // `fingerprint` identifies one statement of one script.
 pub data Refusal { fingerprint: Text, reason: Text }
+
+pub fn mark_entry(deed: DeedId, mark: Mark) -> Entry {
+  match mark {
+    :cancelled(reason) => :cancel(SavedMark { deed, reason })
+    :restored(reason) => :restore(SavedMark { deed, reason })
+  }
+}
 
 // An entry that can't come next. Only a bug or a forged journal makes one.
 pub table Misfit        | message: Str {
@@ -278,10 +286,10 @@ pub fn Register.apply(edit self, entry: Entry) {
   match entry {
     :book(new_book) => @open_book(new_book)
     :commit(commit) => @add_deeds(commit)
-    :cancel(cancellation) => @cancel(cancellation)
+    :cancel(saved) => @add_mark(saved.deed, :cancelled(saved.reason))
     :refusal(refusal) => @add_refusal(refusal)
     :close(end) => @close(end)
-    :restore(restoration) => @restore(restoration)
+    :restore(saved) => @add_mark(saved.deed, :restored(saved.reason))
   }
 }
 
@@ -334,27 +342,21 @@ fn Register.add_deeds(edit self, commit: Commit) {
   }
 }
 
-fn Register.cancel(edit self, cancellation: Cancellation) {
-  number = cancellation.deed.number
-  edit book = @books.get(cancellation.deed.book) else fail Misfit.unknown_deed
-  if book.deed(number) is none { fail Misfit.unknown_deed }
-  if book.is_cancelled(number) or book.has_mark(number, :cancelled(cancellation.reason)) {
-    fail Misfit.repeated_cancellation
+fn Register.add_mark(edit self, id: DeedId, take mark: Mark) {
+  missing: Misfit = if mark is :cancelled(_) { :unknown_deed } else { :unrestorable_deed }
+  edit book = @books.get(id.book) else fail missing
+  if book.deed(id.number) is none { fail missing }
+
+  is_repeat = book.has_mark(id.number, mark)
+  is_cancelled = book.is_cancelled(id.number)
+  match mark {
+    :cancelled(_) => if is_repeat or is_cancelled { fail Misfit.repeated_cancellation }
+    :restored(_) => if is_repeat or not is_cancelled or book.restore_fault(id.number) is not none {
+      fail Misfit.unrestorable_deed
+    }
   }
 
-  book.cancel(number, cancellation.reason)
-}
-
-fn Register.restore(edit self, restoration: Restoration) {
-  number = restoration.deed.number
-  edit book = @books.get(restoration.deed.book) else fail Misfit.unrestorable_deed
-  if not book.is_cancelled(number)
-      or book.has_mark(number, :restored(restoration.reason))
-      or book.restore_fault(number) is not none {
-    fail Misfit.unrestorable_deed
-  }
-
-  book.restore(number, restoration.reason)
+  book.add_mark(id.number, mark)
 }
 
 fn Register.add_refusal(edit self, refusal: Refusal) {

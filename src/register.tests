@@ -39,7 +39,7 @@ test "an entry that can't come next is refused" {
 
 test "only a deed that exists can be cancelled, and only once" {
   var register = with_sales()
-  cancel = Entry.cancel(Cancellation { deed: DeedId { book: "sales", number: 1 }, reason: "Void" })
+  cancel = Entry.cancel(SavedMark { deed: DeedId { book: "sales", number: 1 }, reason: "Void" })
   expect register.apply(cancel) fails Misfit.unknown_deed
 
   register.apply(commit_of([deed_citing("sales", 1, 1)]))
@@ -88,11 +88,11 @@ test "only a year that has a deed can be closed, only once, and its volume takes
 }
 
 fn cancel_of(number: Int, reason: Str) -> Entry {
-  :cancel(Cancellation { deed: DeedId { book: "sales", number }, reason })
+  :cancel(SavedMark { deed: DeedId { book: "sales", number }, reason })
 }
 
 fn restore_of(number: Int, reason: Str) -> Entry {
-  :restore(Restoration { deed: DeedId { book: "sales", number }, reason })
+  :restore(SavedMark { deed: DeedId { book: "sales", number }, reason })
 }
 
 test "cancellations and restorations take turns, and neither uses a reason twice" {

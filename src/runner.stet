@@ -21,8 +21,7 @@ pub fn Runner.new(take office: Office) -> Runner {
 pub fn Runner.run(edit self, line: [u8]) -> Text? {
   match try @script.read(line) {
     :book(new_book) => @settle(:book(new_book))
-    :cancel(cancellation) => @settle(:cancel(cancellation))
-    :restore(restoration) => @settle(:restore(restoration))
+    :mark(deed, mark) => @settle(:mark(deed, mark))
     :close(end) => @settle(:close(end))
     :step(transaction, step) => @take_step(transaction, step)
   }

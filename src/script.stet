@@ -1,16 +1,15 @@
 // Reads the lines of a script. README.md describes the language.
 import codec
 import sha256 { Sha256 }
-import ./book { DeedId }
+import ./book { DeedId, Mark }
 import ./calendar { Date }
 import ./position { Pages }
-import ./register { Cancellation, NewBook, Restoration, YearEnd }
+import ./register { NewBook, YearEnd }
 import ./transaction { Draft, DraftPhrase, Placeholder }
 
 pub type Statement =
   | book(NewBook)
-  | cancel(Cancellation)
-  | restore(Restoration)
+  | mark(DeedId, Mark)
   | close(YearEnd)
   | step(transaction: Text, Step)
 
@@ -85,13 +84,8 @@ fn Words.statement(edit self) -> Statement {
     return :book(NewBook { name: @name("a book"), volume_pages: @pages() })
   }
 
-  if first == "cancel" {
-    return :cancel(Cancellation { deed: @deed(), reason: @remainder("a reason") })
-  }
-
-  if first == "restore" {
-    return :restore(Restoration { deed: @deed(), reason: @remainder("a reason") })
-  }
+  if first == "cancel" { return :mark(@deed(), :cancelled(@remainder("a reason"))) }
+  if first == "restore" { return :mark(@deed(), :restored(@remainder("a reason"))) }
 
   if first == "close" {
     book = @name("a book")

@@ -11,9 +11,9 @@ test "each statement is read" {
 
   expect parse("book sales 100") == :book(NewBook { name: "sales", volume_pages: 100 })
   expect parse("cancel sales/2 Not signed")
-    == :cancel(Cancellation { deed: DeedId { book: "sales", number: 2 }, reason: "Not signed" })
+    == :mark(DeedId { book: "sales", number: 2 }, :cancelled("Not signed"))
   expect parse("restore sales/2 Was signed")
-    == :restore(Restoration { deed: DeedId { book: "sales", number: 2 }, reason: "Was signed" })
+    == :mark(DeedId { book: "sales", number: 2 }, :restored("Was signed"))
   expect parse("restore: begin") == :step("restore", :begin)
   expect parse("close sales 2026") == :close(YearEnd { book: "sales", year: 2026 })
   expect step_in("  elm:\tbegin ") == :begin
