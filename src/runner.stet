@@ -20,9 +20,7 @@ pub fn Runner.new(take office: Office) -> Runner {
 // Whatever that says was saved is durable by then.
 pub fn Runner.run(edit self, line: [u8]) -> Text? {
   match try @script.read(line) {
-    :book(new_book) => @settle(:book(new_book))
-    :mark(deed, mark) => @settle(:mark(deed, mark))
-    :close(end) => @settle(:close(end))
+    :request(request) => @settle(request)
     :step(transaction, step) => @take_step(transaction, step)
   }
 }
@@ -53,7 +51,6 @@ fn Runner.take_step(edit self, name: Str, step: Step) -> Text {
       @session.roll_back(name)
       "{name}: rolled back"
     }
-    :commit(date) => @settle(:commit(name, date))
   }
 }
 

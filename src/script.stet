@@ -1,17 +1,15 @@
 // Reads the lines of a script. README.md describes the language.
 import codec
 import sha256 { Sha256 }
-import ./book { DeedId, Mark }
-import ./calendar { Date }
+import ./book { DeedId }
+import ./calendar { Date, Year }
+import ./decision { Request }
 import ./position { Pages }
 import ./register { NewBook, YearEnd }
 import ./transaction { Draft, DraftPhrase, Placeholder }
 
-pub type Statement =
-  | book(NewBook)
-  | mark(DeedId, Mark)
-  | close(YearEnd)
-  | step(transaction: Text, Step)
+// A request depends on the register. A step only changes one of the script's own transactions.
+pub type Statement = request(Request) | step(transaction: Text, Step)
 
 pub type Step =
   | begin
@@ -20,7 +18,6 @@ pub type Step =
   | savepoint(Text)
   | roll_back_to(Text)
   | roll_back
-  | commit(Date?)
 
 pub data BadSyntax { expected: Text }
 
@@ -80,38 +77,31 @@ fn Words.remainder(edit self, expected: Str) -> Text {
 
 fn Words.statement(edit self) -> Statement {
   first = @next()
-  if first == "book" {
-    return :book(NewBook { name: @name("a book"), volume_pages: @pages() })
+  if first.strip_suffix(":") is some(transaction) and is_name(transaction) {
+    verb = @next()
+    if verb != "commit" { return :step(transaction, @step(verb, transaction)) }
+    return :request(:commit(transaction, if @rest.is_empty() { none } else { @date() }))
   }
 
-  if first == "cancel" { return :mark(@deed(), :cancelled(@remainder("a reason"))) }
-  if first == "restore" { return :mark(@deed(), :restored(@remainder("a reason"))) }
-
-  if first == "close" {
-    book = @name("a book")
-    year = calendar.parse_year(@next())
-      else fail BadSyntax { expected: "a year, from 1000 to 9999" }
-    return :close(YearEnd { book, year })
-  }
-
-  transaction = first.strip_suffix(":") else ""
-  if not is_name(transaction) {
-    fail BadSyntax { expected: "book, cancel, close, restore, or a transaction's name and a colon" }
-  }
-
-  :step(transaction, @step(transaction))
+  :request(match first {
+    "book" => :book(NewBook { name: @name("a book"), volume_pages: @pages() })
+    "cancel" => :mark(@deed(), :cancelled(@remainder("a reason")))
+    "restore" => :mark(@deed(), :restored(@remainder("a reason")))
+    "close" => :close(YearEnd { book: @name("a book"), year: @year() })
+    else => fail BadSyntax {
+      expected: "book, cancel, close, restore, or a transaction's name and a colon",
+    }
+  })
 }
 
-fn Words.step(edit self, transaction: Str) -> Step {
-  match @next() {
+fn Words.step(edit self, verb: Str, transaction: Str) -> Step {
+  match verb {
     "begin" => :begin
     "draft" => :draft(@draft(transaction))
     "revise" => :revise(@own_placeholder(transaction), @draft(transaction))
     "savepoint" => :savepoint(@name("a savepoint"))
     "rollback" if @rest.is_empty() => :roll_back
     "rollback" => :roll_back_to(@name("a savepoint"))
-    "commit" if @rest.is_empty() => :commit(none)
-    "commit" => :commit(@date())
     else => fail BadSyntax { expected: "begin, draft, revise, savepoint, rollback or commit" }
   }
 }
@@ -128,6 +118,10 @@ fn Words.deed(edit self) -> DeedId {
 
 fn Words.pages(edit self) -> Pages {
   parse_count(@next()) else fail BadSyntax { expected: "a number of pages, from 1 up" }
+}
+
+fn Words.year(edit self) -> Year {
+  calendar.parse_year(@next()) else fail BadSyntax { expected: "a year, from 1000 to 9999" }
 }
 
 fn Words.date(edit self) -> Date {

@@ -2,6 +2,10 @@ fn step_in(line: Str) -> Step? {
   if parse(line) is some(:step("elm", step)) { step } else { none }
 }
 
+fn request_in(line: Str) -> Request? {
+  if parse(line) is some(:request(request)) { request } else { none }
+}
+
 test "blank lines and comments are skipped" {
   expect parse(each("", " \t", "# elm: begin", "  #")) is none
 }
@@ -9,13 +13,13 @@ test "blank lines and comments are skipped" {
 test "each statement is read" {
   deed = Draft { book: "Käufe", pages: 3, wording: [:words("A  sale #4")] }
 
-  expect parse("book sales 100") == :book(NewBook { name: "sales", volume_pages: 100 })
-  expect parse("cancel sales/2 Not signed")
+  expect request_in("book sales 100") == :book(NewBook { name: "sales", volume_pages: 100 })
+  expect request_in("cancel sales/2 Not signed")
     == :mark(DeedId { book: "sales", number: 2 }, :cancelled("Not signed"))
-  expect parse("restore sales/2 Was signed")
+  expect request_in("restore sales/2 Was signed")
     == :mark(DeedId { book: "sales", number: 2 }, :restored("Was signed"))
   expect parse("restore: begin") == :step("restore", :begin)
-  expect parse("close sales 2026") == :close(YearEnd { book: "sales", year: 2026 })
+  expect request_in("close sales 2026") == :close(YearEnd { book: "sales", year: 2026 })
   expect step_in("  elm:\tbegin ") == :begin
   expect step_in("elm: draft  Käufe 3  A  sale #4") == :draft(deed)
   expect step_in("elm: revise #2 Käufe 3 A  sale #4") == :revise(2, deed)
@@ -23,8 +27,8 @@ test "each statement is read" {
   expect step_in("elm: savepoint a") == :savepoint("a")
   expect step_in("elm: rollback a") == :roll_back_to("a")
   expect step_in("elm: rollback") == :roll_back
-  expect step_in("elm: commit") == :commit(none)
-  expect step_in("elm: commit  2026-03-02") is some(:commit(some(date)))
+  expect request_in("elm: commit") == :commit("elm", none)
+  expect request_in("elm: commit  2026-03-02") is some(:commit("elm", some(date)))
     and "{date}" == "2026-03-02"
 }
 
