@@ -4,4 +4,5 @@ stet 55 sha384:26ddffcae810c9e652173bd82c143449b901fbec22662ef3d37be99e9c436ea6b
 limits src/main.stet
   may read $2, /dev/stdin
   may edit $1
-  only src/journal, src/source may use files
+  only src/journal, src/source may use files except files.read
+  only src/journal, src/source, src/lines may use files.read

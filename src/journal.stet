@@ -12,6 +12,7 @@ import file_details
 import io
 import json { Json }
 import system { FileTime }
+import ./lines { read_line }
 
 data Head { size: Size, checksum: u32 }
 Head is Json { is_saved = true }
@@ -223,9 +224,8 @@ fn Journal.catch_up<E>(edit self, head: Head, replay: fn([u8]) fails E) {
 
 // Returns the next line without its ending, or none if it has none.
 fn read_whole_line(edit reader: io.Reader) -> List<u8>? {
-  start = reader.position()
-  line = try reader.read_until('\n')
-  if reader.position() - start > line.size { line } else { none }
+  line = try read_line(edit reader)
+  if line.has_ending { take line.bytes } else { none }
 }
 
 // Returns the line's record and where it ends, or none if it can't be the one after `previous`.

@@ -11,7 +11,7 @@ import ./office { Unconfirmed }
 import ./runner { Runner }
 import ./script { BadSyntax }
 import ./session { Misstep }
-import ./source { Line, Source }
+import ./source { BadLine }
 
 // Numbers a notary's deeds without gaps. OFFICE is the folder that holds the books.
 type Command =
@@ -29,10 +29,6 @@ Printing is cli.Cli { year as "--year YEAR" }
 const exit_refused: u8 = 1
 const exit_mistake: u8 = 2
 const exit_trouble: u8 = 3
-
-const byte_order_mark = "\u{feff}"
-const no_line_ending = "the statement has no line ending, so it may have been cut off"
-const cr_in_line = "it has text on both sides of a CR; end each line with LF or CR LF"
 
 // Something that the user has to correct.
 data Mistake { message: Text }
@@ -54,6 +50,7 @@ pub fn main() -> u8 {
   run(command) catch failure {
     match failure {
       Mistake(mistake) => report(exit_mistake, mistake.message)
+      BadLine(bad) => report(exit_mistake, "line {bad.number}: {bad.fault.message}")
       Unreadable(:no_office) =>
         report(exit_trouble, "there's no office there; `deeds init` makes one")
       Unreadable(:damaged(reason)) => report(exit_trouble, "the office is damaged: {reason}")
@@ -77,9 +74,8 @@ fn run(command: Command) -> u8 {
 
 fn run_script(folder: Path, script_path: Path?) -> u8 {
   input = source.open(script_path)
-  is_named_file = script_path is not none and input is :snapshot(_, _)
   var runner = Runner.new(office.open(folder)), exit_code: u8 = 0
-  each_script_line(input, is_named_file, (line_number, line) => {
+  input.each_line((line_number, line) => {
     answer = (runner.run(line) else return) catch failure {
       match failure {
         Refused(refused) => {
@@ -97,29 +93,6 @@ fn run_script(folder: Path, script_path: Path?) -> u8 {
 
   for name in runner.open_transactions() { io.write_stdout("{name}: abandoned\n") }
   exit_code
-}
-
-// A pipe ends the same way whether its writer finished or died. So except in an ordinary file
-// that's named, only a line ending shows that a statement is whole.
-fn each_script_line<E>(take input: Source, is_named_file: Bool, handle: fn(Int, [u8]) fails E) {
-  var line_number = 0
-  loop {
-    Line { bytes, has_ending } = input.next_line() else return
-    line_number += 1
-
-    var line = bytes[..]
-    if line_number == 1 { line = line.strip_prefix(byte_order_mark) else line }
-    if line.trim().has('\r') { fail Mistake { message: "line {line_number}: {cr_in_line}" } }
-    if not (has_ending or is_named_file) {
-      if script.has_statement(line) {
-        fail Mistake { message: "line {line_number}: {no_line_ending}" }
-      }
-
-      line = line.trim_partial_char()  // A comment may be cut off anywhere.
-    }
-
-    handle(line_number, line)
-  }
 }
 
 fn read_year(text: Text?) -> Year? {
