@@ -14,26 +14,37 @@ import json { Json }
 import system { FileTime }
 import ./lines { read_line }
 
-data Head { size: Size, checksum: u32 }
-Head is Json { is_saved = true }
+// A place between two lines of the journal, by the size and checksum of all that's before it. The
+// file `head` holds one.
+data Boundary { size: Size, checksum: u32 }
+Boundary is Json { is_saved = true }
 
-const empty = Head { size: 0, checksum: 0 }
+const beginning = Boundary { size: 0, checksum: 0 }
 const checksum_digits = 8
 
 pub type Unreadable = no_office | damaged(reason: Text)
 
-// How far this run has read.
 pub type Journal {
   folder: Path,
-  end: Head = empty,
-  line_count: Size = 0,
-  last_checked: io.File? = none,  // It's kept open so that no new file can get its identity.
-  ignored: Tail? = none,          // What that file had past the head, if none of it was committed.
+  read_to: Boundary = beginning,  // How far this run has read.
+  lines_read: Size = 0,
+  last_survey: Survey? = none,
+}
+
+// The committed lines stop at `committed`, which is at the head or one line further on.
+data Extent { head: Boundary, committed: Boundary }
+
+// What a run found in the two files, at one moment under the lock.
+type Survey {
+  extent: Extent,
+  tail: Tail,
+  file: io.File,      // It's kept open so that no new file can get its identity.
+  is_new_file: Bool,  // The run's previous survey, if it made one, was of another file.
 }
 
 // Enough to tell whether what's past the head has changed, without reading it all. A line of the
 // same size may replace a torn one within a tick of the disk's clock, but begins with its checksum.
-data Tail { head: Head, file_size: Int, changed: FileTime, start: List<u8> }
+data Tail { head: Boundary, file_size: Int, changed: FileTime, start: List<u8> }
 
 // Keeps other runs out until it's dropped. The journal was read to its end when the turn began.
 pub unique type Turn { _lock: io.Lock }
@@ -50,7 +61,7 @@ pub fn create(folder: Path) {
   _lock = lock_office(folder)
   if read_head(folder) is none {
     _ = io.open_to_write("{folder}/journal")
-    io.save("{folder}/head", json.encode(empty))
+    io.save("{folder}/head", json.encode(beginning))
   } else {
     io.sync(folder)  // Whoever made it may have been killed before this.
   }
@@ -59,12 +70,14 @@ pub fn create(folder: Path) {
 // Passes `replay` each record that's been committed since this run last looked.
 pub fn Journal.read<E>(edit self, replay: fn([u8]) fails E) {
   lock = lock_office(@folder)
-  (head, end) = @check_end()
+  Extent { head, committed } = @durable_extent()
 
   // Committed lines never change, so other runs needn't wait while they're read.
   _ = take lock
-  if @end != end { @catch_up(head, replay) }
-  if head != end { _ = @take_turn(replay) }  // That mends the head.
+  if @read_to != committed { @catch_up(head, replay) }
+
+  // A line past the head is read only in a turn, which mends the head.
+  if head != committed { _ = @take_turn(replay) }
 }
 
 // Like `read`, but then lets this run append.
@@ -73,16 +86,16 @@ pub fn Journal.take_turn<E>(edit self, replay: fn([u8]) fails E) -> Turn {
   // follows, it reads that too, and mends the head.
   claim before read_head(_) { lock_office returned _ }
   claim if succeeds {
-    last Journal.check_end returned (head, end)
+    last Journal.durable_extent returned extent
       and last read_head returned some(saved)
-      and head == saved
-      and @end == end
-      and (head == end or Journal.mend_head returned _)
+      and extent.head == saved
+      and @read_to == extent.committed
+      and (extent.head == extent.committed or Journal.mend_head returned _)
   }
 
   turn = Turn { _lock: lock_office(@folder) }
-  (head, end) = @check_end()
-  if head == end { @catch_up(end, replay) } else { @mend_head(end, replay) }
+  Extent { head, committed } = @durable_extent()
+  if head == committed { @catch_up(committed, replay) } else { @mend_head(committed, replay) }
   turn
 }
 
@@ -97,18 +110,18 @@ pub fn Journal.append(edit self, take _turn: Turn, record: Str) {
   claim before io.File.write_at(_, _, _) { not io.File.sync called }
   claim if succeeds { io.save returned _ }
 
-  checksum = crc.crc32c(@end.checksum, record)
+  checksum = crc.crc32c(@read_to.checksum, record)
   line = "{prefix(checksum)}{record}\n"
-  end = Head { size: @end.size + line.size, checksum }
+  new_head = Boundary { size: @read_to.size + line.size, checksum }
 
   file = io.open_to_write("{@folder}/journal", create: false)
-  if file.size() > @end.size { file.resize(@end.size) }
-  file.write_at(@end.size, line)
+  if file.size() > @read_to.size { file.resize(@read_to.size) }
+  file.write_at(@read_to.size, line)
   file.sync()
-  io.save("{@folder}/head", json.encode(end))
+  io.save("{@folder}/head", json.encode(new_head))
 
-  @end = end
-  @line_count += 1
+  @read_to = new_head
+  @lines_read += 1
 }
 
 // Even readers don't share it, since shared locks that overlap can keep a writer out for good.
@@ -119,7 +132,7 @@ fn lock_office(folder: Path) -> io.Lock {
 }
 
 // Returns none if the folder has neither a head nor any records.
-fn read_head(folder: Path) -> Head? {
+fn read_head(folder: Path) -> Boundary? {
   saved = io.read("{folder}/head") catch io.Error { reason: :missing, .. } {
     if io.stat("{folder}/journal") is some(stat) and stat.size > 0 {
       fail Unreadable.damaged("the head is missing")
@@ -128,31 +141,46 @@ fn read_head(folder: Path) -> Head? {
     return none
   }
 
-  json.decode_saved<Head>(saved) catch _ { fail Unreadable.damaged("the head can't be read") }
+  json.decode_saved<Boundary>(saved) catch _ { fail Unreadable.damaged("the head can't be read") }
 }
 
-// Returns the head, once it's durable, and where the committed lines end, which is there or one
-// line further on. Call it under the lock.
-fn Journal.check_end(edit self) -> (Head, Head) {
+// Returns the journal's extent, once its head is durable. Call it under the lock.
+fn Journal.durable_extent(edit self) -> Extent {
+  survey = @survey()
+  @make_head_durable(survey)
+
+  extent = survey.extent
+  @last_survey = survey
+  extent
+}
+
+fn Journal.survey(self) -> Survey {
   head = read_head(@folder) else fail Unreadable.no_office
   file = io.open("{@folder}/journal")
   if file.size() < head.size { fail Unreadable.damaged("the journal has lost its end") }
 
-  // A torn line stays until the next append, and may be too long to read for every statement.
-  is_same_file = @last_checked is some(earlier) and earlier.stat().is_same_file(file.stat())
+  is_same_file = @last_survey is some(last) and last.file.stat().is_same_file(file.stat())
   tail = glance_at_tail(file, head)
-  end = if is_same_file and @ignored == tail { head } else { find_end(file, head) }
 
-  // Whoever saved the head may have been killed between its rename and its sync. Nobody may show
-  // its numbers or add to it while a power cut could still take it back. Even a head that this run
-  // has seen may have been lost and mended since, in which case the journal is a new file.
-  if head != @end or not is_same_file { io.sync(@folder) }
-  @last_checked = file
-  @ignored = if end == head { tail } else { none }
-  (head, end)
+  // A torn line stays until the next append, and may be too long to read for every statement.
+  was_passed_over = is_same_file and @last_survey is some(last) and last.passed_over(tail)
+  committed = if was_passed_over { head } else { find_committed(file, head) }
+  Survey { extent: Extent { head, committed }, tail, file, is_new_file: not is_same_file }
 }
 
-fn glance_at_tail(file: io.File, head: Head) -> Tail {
+// The survey read just this tail, and found nothing committed in it.
+fn Survey.passed_over(self, tail: Tail) -> Bool {
+  @tail == tail and @extent.committed == @extent.head
+}
+
+// Whoever saved the head may have been killed between its rename and its sync. Nobody may show its
+// numbers or add to it while a power cut could still take it back. Even a head that this run has
+// seen may have been lost and mended since, in which case the journal is a new file.
+fn Journal.make_head_durable(self, survey: Survey) {
+  if survey.extent.head != @read_to or survey.is_new_file { io.sync(@folder) }
+}
+
+fn glance_at_tail(file: io.File, head: Boundary) -> Tail {
   metadata = file_details.metadata_of(file)
   start = file.reader(at: head.size, max_bytes: checksum_digits).read_all()
   Tail { head, file_size: metadata.size, changed: metadata.changed, start }
@@ -160,18 +188,18 @@ fn glance_at_tail(file: io.File, head: Head) -> Tail {
 
 // Reads all that's past the head, and returns where the committed lines end. The next append cuts
 // off the rest, so this fails if that's more than a crash could have left.
-fn find_end(file: io.File, head: Head) -> Head {
-  var reader = file.reader(at: head.size), end = head
+fn find_committed(file: io.File, head: Boundary) -> Boundary {
+  var reader = file.reader(at: head.size), committed = head
   loop {
     start = reader.position()
-    line = read_whole_line(edit reader) else return end
-    if start == end.size and check_line(line, end) is some((_, next)) {
-      if end != head {
+    line = read_whole_line(edit reader) else return committed
+    if start == committed.size and check_line(line, committed) is some((_, next)) {
+      if committed != head {
         fail Unreadable.damaged("the head is older than the journal")
       }
 
-      end = next
-    } else if find_intact_line(line) is some(at) and start + at > end.size {
+      committed = next
+    } else if find_intact_line(line) is some(at) and start + at > committed.size {
       fail Unreadable.damaged("an intact line of the journal follows a bad one")
     }
   }
@@ -191,33 +219,33 @@ fn find_intact_line(line: [u8]) -> Int? {
 }
 
 // Reads the line past the head, and makes it as durable as the others. Call it under the lock.
-fn Journal.mend_head<E>(edit self, end: Head, replay: fn([u8]) fails E) {
-  // The head moves only once the journal has a durable copy, and this run has read to the new end.
+fn Journal.mend_head<E>(edit self, committed: Boundary, replay: fn([u8]) fails E) {
+  // The head moves only once the journal has a durable copy, and this run has read that line.
   claim before io.copy_file(_, _, durable) { durable }
   claim before Journal.catch_up(_, _, _) { io.copy_file returned _ }
   claim before io.save(_, _, durable) { durable and Journal.catch_up returned _ }
-  claim if succeeds { io.save returned _ and @end == end }
+  claim if succeeds { io.save returned _ and @read_to == committed }
 
   // If the line's sync failed, it reads back though it isn't on the disk, and neither syncing nor
   // writing it again is sure to save it. Cutting it off first could lose a number that was shown.
   io.copy_file("{@folder}/journal", "{@folder}/journal")
-  @catch_up(end, replay)
-  io.save("{@folder}/head", json.encode(end))
+  @catch_up(committed, replay)
+  io.save("{@folder}/head", json.encode(committed))
 }
 
-fn Journal.catch_up<E>(edit self, head: Head, replay: fn([u8]) fails E) {
+fn Journal.catch_up<E>(edit self, target: Boundary, replay: fn([u8]) fails E) {
   file = io.open("{@folder}/journal")
-  var reader = file.reader(at: @end.size)
-  while @end.size < head.size {
+  var reader = file.reader(at: @read_to.size)
+  while @read_to.size < target.size {
     line = read_whole_line(edit reader) else []
-    (record, end) = check_line(line, @end)
-      else fail Unreadable.damaged("line {@line_count + 1} of the journal fails its checksum")
+    (record, next) = check_line(line, @read_to)
+      else fail Unreadable.damaged("line {@lines_read + 1} of the journal fails its checksum")
     replay(record)
-    @end = end
-    @line_count += 1
+    @read_to = next
+    @lines_read += 1
   }
 
-  if @end != head {
+  if @read_to != target {
     fail Unreadable.damaged("the head doesn't match the journal")
   }
 }
@@ -229,11 +257,11 @@ fn read_whole_line(edit reader: io.Reader) -> List<u8>? {
 }
 
 // Returns the line's record and where it ends, or none if it can't be the one after `previous`.
-fn check_line(line: [u8], previous: Head) -> ([u8], Head)? {
+fn check_line(line: [u8], previous: Boundary) -> ([u8], Boundary)? {
   record = try line.cut(' ').1
   checksum = crc.crc32c(previous.checksum, record)
   if not line.starts_with(prefix(checksum)) { return none }
-  (record, Head { size: previous.size + line.size + 1, checksum })
+  (record, Boundary { size: previous.size + line.size + 1, checksum })
 }
 
 fn prefix(checksum: u32) -> Text { "{Int(checksum).hex(checksum_digits)} " }

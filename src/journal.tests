@@ -271,7 +271,7 @@ fn Clerk.add(edit self, record: Str) {
 // Puts back the head that the journal had when these were its only records.
 fn restore_head(records: [Text]) {
   size = records.sum(record => "01234567 {record}\n".size)
-  io.save("office/head", json.encode(Head { size, checksum: crc.crc32c(0, records.join("")) }))
+  io.save("office/head", json.encode(Boundary { size, checksum: crc.crc32c(0, records.join("")) }))
 }
 
 type Desk = front | back
