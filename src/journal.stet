@@ -100,7 +100,7 @@ pub fn Journal.take_turn<E>(edit self, replay: fn([u8]) fails E) -> Turn {
 }
 
 // The record is durable when this returns. After a failure, it may or may not be committed.
-// `find_intact_line` relies on its being a JSON object.
+// It has to be an object in compact JSON, or `find_intact_line` won't know its line by its form.
 pub fn Journal.append(edit self, take _turn: Turn, record: Str) {
   require not record.has('\n')
 

@@ -3,12 +3,26 @@ import tasks
 
 with Fs, Disk, FileInfo, FileControl = FakeDisk.new()
 
+// Like an entry, each record is a JSON object.
+fn record_of(name: Str) -> Text { `{"name":"` + name + `"}` }
+
+const one = record_of("one")
+const two = record_of("two")
+const three = record_of("three")
+const four = record_of("four")
+const last = record_of("last")
+
+// This has the form of what comes before the record in a line.
+const sample_prefix = "01234567 "
+
+fn line_size(record: Str) -> Int { "{sample_prefix}{record}\n".size }
+
 fn add(record: Str) {
   var journal = Journal.new("office")
   journal.append(journal.take_turn(_ => {}), record)
 }
 
-fn create_with(records: [Str]) {
+fn create_with(records: [Text]) {
   create("office")
   for record in records { add(record) }
 }
@@ -24,24 +38,32 @@ fn all_records() -> List<Text> {
   unread(edit journal)
 }
 
-test "a run reads only what's new" {
-  create_with(["one", "two words"])
-  var journal = Journal.new("office")
-  expect unread(edit journal) == ["one", "two words"]
+fn file_stats() -> List<io.Stat> { io.list("office").map(entry => entry.stat) }
 
-  add("three")
-  expect unread(edit journal) == ["three"]
+// Puts back the head that the journal had when these were its only records.
+fn restore_head(records: [Text]) {
+  size = records.sum(record => line_size(record))
+  io.save("office/head", json.encode(Boundary { size, checksum: crc.crc32c(0, records.join("")) }))
+}
+
+test "a run reads only what's new" {
+  create_with([one, record_of("two words")])
+  var journal = Journal.new("office")
+  expect unread(edit journal) == [one, record_of("two words")]
+
+  add(three)
+  expect unread(edit journal) == [three]
   expect unread(edit journal).is_empty()
 }
 
 test "a journal has to be created, and creating it again loses nothing" {
   expect all_records() fails Unreadable.no_office
   io.make_folders("office")
-  expect add("one") fails Unreadable.no_office
+  expect add(one) fails Unreadable.no_office
 
-  create_with(["one"])
+  create_with([one])
   create("office")
-  expect all_records() == ["one"]
+  expect all_records() == [one]
 }
 
 test "a journal whose creation was cut short survives a power cut in its first append" {
@@ -52,44 +74,42 @@ test "a journal whose creation was cut short survives a power cut in its first a
   has_head = io.exists("office/head")
   changes = each(0..5)
   Disk.power_loss_after = changes
-  add("one") catch _ {}
+  add(one) catch _ {}
   Disk.restart(0)
 
   // The third change syncs the line.
   create("office")
-  expect if has_head and changes >= 3 { all_records() == ["one"] } else { all_records().is_empty() }
+  expect if has_head and changes >= 3 { all_records() == [one] } else { all_records().is_empty() }
 }
 
 test "a torn or garbled line past the head is ignored, and then replaced" {
-  create_with(["one", "a longer one"])
-  if each(true, false) { restore_head(["one"]) } else { restore_head([]) }
+  create_with([one, record_of("a longer one")])
+  if each(true, false) { restore_head([one]) } else { restore_head([]) }
   var bytes = io.read("office/journal")
-  at = each(13..bytes.size)
+  at = each(line_size(one)..bytes.size)
   if each(true, false) { bytes.truncate(at) } else { bytes[at] ^= each(1, 0x20, 0x80) }
   io.save("office/journal", bytes)
-  expect all_records() == ["one"]
+  expect all_records() == [one]
   expect io.read("office/journal") == bytes
 
-  add("two")
-  expect all_records() == ["one", "two"]
-  expect io.read("office/journal").size == 26
+  add(two)
+  expect all_records() == [one, two]
+  expect io.read("office/journal").size == line_size(one) + line_size(two)
 }
 
-fn file_stats() -> List<io.Stat> { io.list("office").map(entry => entry.stat) }
-
 test "reading changes no file if the head is up to date" {
-  create_with(["one"])
-  io.open_to_write("office/journal").add(each("", "0123", "01234567 garbled\n"))
+  create_with([one])
+  io.open_to_write("office/journal").add(each("", "0123", "{sample_prefix}garbled\n"))
   before = file_stats()
 
-  expect all_records() == ["one"]
+  expect all_records() == [one]
   expect file_stats() == before
 }
 
 test "a damaged journal's head isn't mended" {
-  create_with(["one", "two"])
-  restore_head(["one"])
-  io.open_to_write("office/journal").write_at(9, "x")
+  create_with([one, two])
+  restore_head([one])
+  io.open_to_write("office/journal").write_at(sample_prefix.size, "x")
   before = file_stats()
 
   expect all_records() fails Unreadable.damaged("line 1 of the journal fails its checksum")
@@ -97,7 +117,7 @@ test "a damaged journal's head isn't mended" {
 }
 
 test "damage to any byte of either file is found" {
-  create_with(["one", "two"])
+  create_with([one, two])
   path: Path = "office/{each("journal", "head")}"
   var bytes = io.read(path)
   at = each(0..bytes.size)
@@ -105,53 +125,53 @@ test "damage to any byte of either file is found" {
   io.save(path, bytes)
 
   expect all_records() fails Unreadable.damaged(_)
-  expect add("three") fails Unreadable.damaged(_)
+  expect add(three) fails Unreadable.damaged(_)
   expect io.read(path) == bytes
 }
 
 test "a journal that has lost its head isn't started again" {
-  create_with(["one"])
+  create_with([one])
   io.remove("office/head")
 
   expect create("office") fails Unreadable.damaged("the head is missing")
-  expect add("two") fails Unreadable.damaged("the head is missing")
+  expect add(two) fails Unreadable.damaged("the head is missing")
 }
 
 test "an old head doesn't cut off committed records" {
-  create_with(["one"])
+  create_with([one])
   head = io.read("office/head")
-  add("two")
-  add("three")
+  add(two)
+  add(three)
   io.save("office/head", head)
 
-  expect add("four") fails Unreadable.damaged("the head is older than the journal")
+  expect add(four) fails Unreadable.damaged("the head is older than the journal")
 }
 
 test "a run notices that its office was replaced" {
-  create_with(["one"])
+  create_with([one])
   var journal = Journal.new("office")
   _ = unread(edit journal)
   io.remove_tree("office")
-  create_with(["uno", "dos"].first_items(each(0..=2)))
+  create_with([record_of("uno"), record_of("dos")].first_items(each(0..=2)))
 
   expect unread(edit journal) fails Unreadable.damaged(_)
 }
 
 test "a run can append while another is reading" {
-  create_with(["one"])
+  create_with([one])
   var journal = Journal.new("office")
   (_, waited) = tasks.all(
     () => journal.read(_ => { _ = tasks.sleep(10s) }),
     () => {
       _ = tasks.sleep(1s)
       began = Clock.monotonic()
-      add("two")
+      add(two)
       Clock.monotonic() - began
     },
   )
 
   expect waited < 1s
-  expect unread(edit journal) == ["two"]
+  expect unread(edit journal) == [two]
 }
 
 type Millis = Int where 0 <= it <= 10_000
@@ -161,14 +181,14 @@ type Role = writer | reader(time_per_record: Millis)
 const longest_write_ms = 2000  // This leaves time for all the other writers to go first.
 
 // Returns the records that the visitor saw, which for a writer end with its own.
-fn pay_visit(visit: Visit, name: Str) -> List<Text> {
+fn pay_visit(visit: Visit, own: Str) -> List<Text> {
   _ = tasks.sleep(Duration.from_ms(visit.start))
   var journal = Journal.new("office"), seen = List<Text>()
   began = Clock.monotonic()
   match visit.role {
     :writer => {
-      journal.append(journal.take_turn(record => seen.push(record.utf8_lossy())), name)
-      seen.push(name)
+      journal.append(journal.take_turn(record => seen.push(record.utf8_lossy())), own)
+      seen.push(own)
       expect Clock.monotonic() - began < Duration.from_ms(longest_write_ms)
     }
     :reader(time_per_record) => journal.read(record => {
@@ -182,8 +202,8 @@ fn pay_visit(visit: Visit, name: Str) -> List<Text> {
 
 test "readers hold up no writer, and all see the same journal" (drawn: List<Visit>) {
   visits = drawn.first_items(8)
-  create_with(["one", "two"])
-  seen = tasks.map_index(visits.size, i => pay_visit(visits[i], "record {i}"))
+  create_with([one, two])
+  seen = tasks.map_index(visits.size, i => pay_visit(visits[i], record_of("record {i}")))
 
   records = all_records()
   expect records.size == 2 + visits.count(visit => visit.role is :writer)
@@ -221,7 +241,7 @@ fn do_job(job: Job, name: Str) -> List<Text> {
     :read => all_records()
     :add_line | :add_long_line => {
       // A long line reaches into new blocks of the disk, which a failed sync treats differently.
-      record = name.pad_end(if job is :add_long_line { 5000 } else { 0 })
+      record = record_of(name.pad_end(if job is :add_long_line { 5000 } else { 0 }))
       add(record)
       [record]
     }
@@ -250,9 +270,9 @@ test "no series of mishaps damages a journal or loses a record" (jobs: List<(Job
 
   Disk.restart(0)
   create("office")
-  add("last")
+  add(last)
   records = all_records()
-  expect Set.of(records).has_all(known) and records.last() == "last"
+  expect Set.of(records).has_all(known) and records.last() == last
 }
 
 // A run that stays open while others come and go.
@@ -268,12 +288,6 @@ fn Clerk.add(edit self, record: Str) {
   @seen.push(record)
 }
 
-// Puts back the head that the journal had when these were its only records.
-fn restore_head(records: [Text]) {
-  size = records.sum(record => "01234567 {record}\n".size)
-  io.save("office/head", json.encode(Boundary { size, checksum: crc.crc32c(0, records.join("")) }))
-}
-
 type Desk = front | back
 type Act = look | add_line | add_long_line | start_again
 type Event = work(Desk, Act, Mishap) | old_head | cache_dropped
@@ -281,15 +295,15 @@ type Event = work(Desk, Act, Mishap) | old_head | cache_dropped
 fn Clerk.act(edit self, act: Act, name: Str) {
   match act {
     :look => @look()
-    :add_line => @add(name)
-    :add_long_line => @add(name.pad_end(5000))
+    :add_line => @add(record_of(name))
+    :add_long_line => @add(record_of(name.pad_end(5000)))
     :start_again => self = Clerk.new()
   }
 }
 
 test "a record that was seen keeps its place, through old heads and mishaps" (events: List<Event>) {
-  create_with(["one"])
-  var clerks: List<Clerk> = [Clerk.new(), Clerk.new()], shown: List<Text> = ["one"]
+  create_with([one])
+  var clerks: List<Clerk> = [Clerk.new(), Clerk.new()], shown: List<Text> = [one]
   for index, event in events.first_items(16) {
     match event {
       :cache_dropped => Disk.drop_cache()
@@ -317,15 +331,15 @@ test "a record that was seen keeps its place, through old heads and mishaps" (ev
   }
 
   Disk.restart(0)
-  add("last")
+  add(last)
   expect all_records().first_items(shown.size) == shown
 }
 
 // After a failed sync the line reads back, though it's not on the disk and no later sync saves it.
 test "a record whose append failed lasts once anyone has seen it" {
-  create_with(["one"])
+  create_with([one])
   Fs.failing_changes = [each(0..8)]
-  add("two".pad_end(each(0, 5000))) catch _ {}
+  add(record_of("two".pad_end(each(0, 5000)))) catch _ {}
   is_whole = io.read("office/journal").count(byte => byte == '\n') == 2
 
   Fs.failing_changes = [each(0..16)]
@@ -340,7 +354,7 @@ test "a record whose append failed lasts once anyone has seen it" {
 test "a run that's still open can add to a journal whose head another run half mended" {
   create("office")
   var clerk = Clerk.new()
-  clerk.add("one")
+  clerk.add(one)
   restore_head([])
 
   Fs.failing_changes = [each(0..16)]
@@ -348,12 +362,12 @@ test "a run that's still open can add to a journal whose head another run half m
   Fs.failing_changes = []
 
   Disk.power_loss_after = each(0..24)
-  clerk.add("two") catch io.Error(_) {}
+  clerk.add(two) catch io.Error(_) {}
   Disk.restart(0)
   expect all_records().first_items(clerk.seen.size) == clerk.seen
 }
 
-// Like an entry, it's a JSON object. Its wording imitates lines of the journal.
+// A record whose wording imitates lines of the journal.
 fn deed(name: Str, repeats: Int = 1) -> Text {
   wording = `0123abcd {"deed":1} 0123abcd {} 0123abcd {`.repeat(repeats)
   `{"deed":{"name":"` + name + `","words":` + json.encode(wording) + `}}`
@@ -390,7 +404,7 @@ fn expect_damage(lines: [List<u8>]) {
 
 test "whichever byte is wrong, a bad line doesn't hide the one after it" {
   records: List<Text> = [deed("oak"), deed("elm"), deed("ash")]
-  create_with([records[0], records[1], records[2]])
+  create_with(records)
   restore_head(records[..each(0, 1)])
   var lines = journal_lines()
   harm =
@@ -409,8 +423,7 @@ test "an intact line past the head is never erased" (
   is_end_torn: Bool,
 ) {
   records = List.filled_by(5, i => deed("t{i}"))
-  create("office")
-  for record in records { add(record) }
+  create_with(records)
   restore_head(records[..in_head])
 
   var lines = journal_lines()
@@ -476,13 +489,13 @@ fn Tear.apply(self, edit line: List<u8>) {
   }
 }
 
-// Leaves a record "first", and then what a crash made of the line of this one.
+// Leaves `one` in the journal, and then what a crash made of the line of `record`.
 fn create_torn(record: Str, tear: Tear) {
-  create_with(["first", record])
+  create_with([one, record])
   var lines = journal_lines()
   tear.apply(edit lines[1])
   io.save("office/journal", lines.join([]))
-  restore_head(["first"])
+  restore_head([one])
 }
 
 fn bytes_read() -> Int {
@@ -505,9 +518,9 @@ test "a torn line costs a run one reading of it, whatever the run does" (acts: L
     }
   }
 
-  clerk.add("last")
+  clerk.add(last)
   expect size <= bytes_read() - before < size + size / 10
-  expect all_records() == ["first", "last"]
+  expect all_records() == [one, last]
 }
 
 test "a run that has passed over a torn line notices whatever takes its place" {
@@ -518,10 +531,10 @@ test "a run that has passed over a torn line notices whatever takes its place" {
   // Some of these are just as long as the torn line, and one even has its checksum.
   record = each(deed("oak"), deed("elm"), deed("ox"), deed("oak", 0), deed("oak", 2))
   add(record)
-  if each(true, false) { restore_head(["first"]) }
+  if each(true, false) { restore_head([one]) }
 
-  clerk.add("last")
-  expect clerk.seen == ["first", record, "last"] and all_records() == clerk.seen
+  clerk.add(last)
+  expect clerk.seen == [one, record, last] and all_records() == clerk.seen
 }
 
 test "a run that has passed over a torn line doesn't erase an intact one after it" {
@@ -529,6 +542,6 @@ test "a run that has passed over a torn line doesn't erase an intact one after i
   var clerk = Clerk.new()
   clerk.look()
 
-  io.open_to_write("office/journal").add("01234567 {deed("elm")}\n")
-  expect clerk.add("last") fails Unreadable.damaged(_)
+  io.open_to_write("office/journal").add("{sample_prefix}{deed("elm")}\n")
+  expect clerk.add(last) fails Unreadable.damaged(_)
 }
