@@ -6,7 +6,7 @@ import ./calendar { Date }
 import ./dating
 import ./numbering { Outcomes }
 import ./position { page_count }
-import ./register { Commit, Entry, Register, keeps_deeds }
+import ./register { Commit, Entry, Register, has_deed, keeps_deeds }
 import ./transaction { Draft, Placeholder, Transaction, rolls_back_to, sets_savepoint }
 
 // A step that makes no sense at this point in the script.
@@ -162,74 +162,30 @@ pub fn Session.commit(edit self, name: Str, date: Date?, register: Register) -> 
   // A transaction that's refused stays open, so that it can be mended.
   claim if fails { identical(self, old self) }
 
-  // A commit that goes through loses none of its drafts, and makes up no deeds.
-  claim if succeeds {
-    (old self).open.get(name) is some(transaction)
-      and result.commit.deeds.size == transaction.drafts.count(slot => slot is not none)
-  }
-
-  // Each deed has the commit's date, or like it has none. That goes for a repeat too.
+  // The receipt is for this transaction's drafts, and its deeds have the commit's date, or like it
+  // have none. That goes for a repeat too.
+  claim if succeeds { accounts_for_drafts(result, old self, name, self) }
   claim if succeeds {
     every deed in result.commit.deeds { deed.date == date }
   }
 
-  // The deeds to save, and those that other transactions will cite, are the ones that were
-  // numbered.
+  // The deeds of a new commit are the ones that were numbered.
   claim if succeeds and not register.commits.has(name) {
-    (old self).open.get(name) is some(transaction)
-      and numbering.number_drafts(
-        register,
-        (old self).ended,
-        name,
-        transaction.drafts,
-        date,
-      ) returns slots
-      and result.commit.deeds == slots.filter_map(slot => slot)
-      and @ended.get(name) == numbering.ids_of(slots)
+    (old @open).get(name) is some(was)
+      and numbering.number_drafts(register, old @ended, name, was.drafts, date) returns slots
+      and @has_committed(name, slots, result)
   }
 
-  // The receipt has each remaining draft's placeholder once, in order, beside that draft's own
-  // deed.
-  claim if succeeds {
-    (old self).open.get(name) is some(transaction)
-      and result.commit.transaction == name
-      and result.placeholders.size == result.commit.deeds.size
-      and every k in 0..result.placeholders.size {
-        @pairs(
-          result.placeholders[k],
-          result.commit.deeds[k],
-          name,
-          transaction.drafts,
-          (old self).ended,
-        ) and (k == 0 or result.placeholders[k - 1].number < result.placeholders[k].number)
-      }
-  }
-
-  // A repeat's receipt has the very deeds that are in the register under that name.
+  // Those of a repeat are the very ones that are in the register under that name.
   claim if succeeds { result.is_repeat == register.commits.has(name) }
-  claim if succeeds and register.commits.get(name) is some(committed) {
-    result.commit.deeds.size == committed.size
-      and every k in 0..committed.size { register.deed(committed[k]) == result.commit.deeds[k] }
+  claim if succeeds and register.commits.get(name) is some(ids) {
+    are_registered_as(result.commit.deeds, ids, register)
   }
 
   // A repeat goes through if those deeds are what the drafts say, and have its date.
-  claim if (old self).open.get(name) is some(transaction)
-      and register.commits.get(name) is some(committed)
-      and numbering.are_sound(transaction.drafts, register, (old self).ended, name) {
-    every slots: List<Deed?> {
-      if numbering.are_committed(
-        slots,
-        register,
-        (old self).ended,
-        name,
-        transaction.drafts,
-        date,
-        committed,
-      ) {
-        succeeds
-          and result.commit.deeds == numbering.kept(slots)
-          and @ended.get(name) == numbering.ids_of(slots)
-      }
+  claim every slots: List<Deed?> {
+    if (old self).repeats(name, date, register, slots) {
+      succeeds and @has_committed(name, slots, result)
     }
   }
 
@@ -256,27 +212,58 @@ pub fn Session.commit(edit self, name: Str, date: Date?, register: Register) -> 
 
   _ = @open.swap_remove(name)
   @ended[name] = numbering.ids_of(slots)
+  make_receipt(name, slots, is_repeat: earlier is not none)
+}
 
-  var receipt = Receipt {
-    commit: Commit { transaction: name, deeds: [] },
-    is_repeat: earlier is not none,
+// `slots` has the deed for each of the transaction's drafts, at the same index.
+fn make_receipt(name: Str, slots: [Deed?], is_repeat: Bool) -> Receipt {
+  claim lists(result, name, slots) and result.is_repeat == is_repeat
+
+  // No deed is left out.
+  claim result.commit.deeds.size == slots.count(slot => slot is not none)
+  claim every slot in slots {
+    if slot is some(deed) { has_deed(result.commit.deeds, deed.id()) }
   }
 
+  var receipt = Receipt { commit: Commit { transaction: name, deeds: [] }, is_repeat }
   for index, slot in slots {
-    invariant receipt.commit.deeds == numbering.kept(slots[..index])
-    invariant receipt.placeholders.size == receipt.commit.deeds.size
-    invariant every k in 0..receipt.placeholders.size {
-      receipt.placeholders[k].transaction == name
-        and 1 <= receipt.placeholders[k].number <= index
-        and slots[receipt.placeholders[k].number - 1] == receipt.commit.deeds[k]
-        and (k == 0 or receipt.placeholders[k - 1].number < receipt.placeholders[k].number)
-    }
+    invariant lists(receipt, name, slots[..index])
 
     receipt.commit.deeds.push(slot else continue)
     receipt.placeholders.push(Placeholder { transaction: name, number: index + 1 })
   }
 
   receipt
+}
+
+// The receipt has the deeds of `slots` in order, each beside the placeholder for its index.
+spec fn lists(receipt: Receipt, name: Str, slots: [Deed?]) -> Bool {
+  placeholders = receipt.placeholders
+  deeds = receipt.commit.deeds
+  receipt.commit.transaction == name
+    and deeds == numbering.kept(slots)
+    and placeholders.size == deeds.size
+    and every k in 0..placeholders.size {
+      placeholders[k].transaction == name
+        and 1 <= placeholders[k].number <= slots.size
+        and slots[placeholders[k].number - 1] == deeds[k]
+        and (k == 0 or placeholders[k - 1].number < placeholders[k].number)
+    }
+}
+
+// The receipt loses no draft and makes up no deed. It has each remaining draft's placeholder once,
+// in order, beside that draft's own deed.
+spec fn accounts_for_drafts(receipt: Receipt, before: Session, name: Str, after: Session) -> Bool {
+  placeholders = receipt.placeholders
+  deeds = receipt.commit.deeds
+  before.open.get(name) is some(transaction)
+    and receipt.commit.transaction == name
+    and deeds.size == transaction.drafts.count(slot => slot is not none)
+    and placeholders.size == deeds.size
+    and every k in 0..placeholders.size {
+      after.pairs(placeholders[k], deeds[k], name, transaction.drafts, before.ended)
+        and (k == 0 or placeholders[k - 1].number < placeholders[k].number)
+    }
 }
 
 // The deed has the book, length and wording of the placeholder's draft, and is the one that any
@@ -303,6 +290,25 @@ spec fn Session.pairs(
     and every j in 0..draft.wording.size {
       numbering.is_filled_in(draft.wording[j], deed.wording[j], earlier, name, ids)
     }
+}
+
+// `slots` has the deeds on the receipt, and they're the ones that other transactions will cite.
+spec fn Session.has_committed(self, name: Str, slots: [Deed?], receipt: Receipt) -> Bool {
+  receipt.commit.deeds == numbering.kept(slots)
+    and @ended.get(name) is some(ids)
+    and ids == numbering.own_ids(slots)
+}
+
+spec fn are_registered_as(deeds: [Deed], ids: [DeedId], register: Register) -> Bool {
+  deeds.size == ids.size and every k in 0..ids.size { register.deed(ids[k]) == deeds[k] }
+}
+
+// The register has the deeds of `slots` under this name. They have the date, and are what the
+// transaction's drafts say, and those are sound.
+spec fn Session.repeats(self, name: Str, date: Date?, register: Register, slots: [Deed?]) -> Bool {
+  @has_sound_drafts(name, register)
+    and register.commits.get(name) is some(ids)
+    and numbering.are_committed(slots, register, @ended, name, @open[name].drafts, date, ids)
 }
 
 pub spec fn Session.has_sound_drafts(self, name: Str, register: Register) -> Bool {
