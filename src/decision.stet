@@ -35,25 +35,22 @@ pub fn decide(
     succeeds and result.is_refusal and result.entry is none
   }
 
+  // Any other is refused exactly when it breaks a rule.
+  claim if not register.refusals.has(fingerprint)
+      and not is_stale_commit(request, register, old session) {
+    succeeds and result.is_refusal == breaks_rule(request, register, old session)
+  }
+
   // A new refusal is saved. Otherwise what's saved is just what was asked for, unless it's there.
   claim if succeeds and not register.refusals.has(fingerprint) {
     if result.is_refusal {
-      result.entry is some(:refusal(refusal))
-        and refusal.fingerprint == fingerprint
-        and refusal.reason == result.answer
+      saves_refusal(result, fingerprint)
     } else {
       carries_out(result.entry, request, register)
     }
   }
 
-  // The deeds that are saved are the ones on the clerk's receipt.
-  claim if succeeds and request is :commit(_, _) and not result.is_refusal {
-    last Session.commit returned receipt
-      and result.answer == describe(receipt)
-      and result.entry == if receipt.is_repeat { none } else { Entry.commit(receipt.commit) }
-  }
-
-  // A commit, even a repeat, is refused only if the session refuses it.
+  // A commit, even a stale one, is put to the session, and goes through exactly when it does there.
   claim before Session.commit(asked, name, date, against) {
     identical(asked, old session)
       and request == :commit(name, date)
@@ -64,51 +61,18 @@ pub fn decide(
     Session.commit called and (succeeds and not result.is_refusal) == (Session.commit returned _)
   }
 
-  claim if fails or result.is_refusal or request is not :commit(_, _) {
+  // The deeds that are saved are then those on the receipt. Nothing else changes the session.
+  claim if succeeds and request is :commit(_, _) and not result.is_refusal {
+    last Session.commit returned receipt
+      and result.answer == describe(receipt)
+      and result.entry == if receipt.is_repeat { none } else { Entry.commit(receipt.commit) }
+  } else {
     identical(session, old session)
   }
 
-  // A book is refused only for another size, a cancellation for a missing deed or another reason,
-  // a new restoration for a deed that isn't cancelled or whose date no longer fits, a new closing
-  // for a year with no uncancelled deed, and a new commit for an unsound draft or a date that
-  // doesn't suit it.
-  claim if not register.refusals.has(fingerprint) {
-    match request {
-      :book(new_book) => succeeds
-        and result.is_refusal
-          == (register.books.get(new_book.name) is some(book)
-            and book.volume_pages != new_book.volume_pages)
-      :mark(deed, :cancelled(_)) => succeeds
-        and result.is_refusal
-          == (register.deed(deed) is none
-            or (register.is_cancelled(deed) and not is_done(request, register)))
-      :mark(deed, :restored(_)) =>
-        succeeds and result.is_refusal != (is_done(request, register) or register.can_restore(deed))
-      :close(end) => succeeds
-        and result.is_refusal
-          != (register.books.get(end.book) is some(book)
-            and (book.is_closed(end.year) or book.has_deed_of(end.year)))
-      :commit(name, date) => if (old session).open.has(name) and not register.commits.has(name) {
-        succeeds
-          and result.is_refusal
-            != ((old session).has_sound_drafts(name, register)
-              and (old session).can_be_dated(name, date, register))
-      }
-    }
-  }
-
-  // The register will take the entry.
+  // The register will take the entry, and will then have every deed that the session can cite.
   claim if succeeds and (old session).is_entered_in(register, []) {
-    if result.entry is some(entry) { register.accepts(entry) }
-  }
-
-  // It will then have every deed that the session can cite.
-  claim if succeeds and (old session).is_entered_in(register, []) {
-    if result.entry is some(:commit(new)) {
-      session.is_entered_in(register, new.deeds)
-    } else {
-      session.is_entered_in(register, [])
-    }
+    can_be_entered(result.entry, register, session)
   }
 
   if register.refusals.get(fingerprint) is some(reason) {
@@ -120,6 +84,33 @@ pub fn decide(
     entry = Entry.refusal(Refusal { fingerprint, reason: refused.reason })
     Decision { entry, answer: refused.reason, is_refusal: true }
   }
+}
+
+// Its transaction isn't open, or its name is taken. It may still be a repeat.
+spec fn is_stale_commit(request: Request, register: Register, session: Session) -> Bool {
+  request is :commit(name, _) and (not session.open.has(name) or register.commits.has(name))
+}
+
+// Each arm says when the request is refused.
+spec fn breaks_rule(request: Request, register: Register, session: Session) -> Bool {
+  is_new = not is_done(request, register)
+  match request {
+    :book(asked) =>
+      register.books.get(asked.name) is some(book) and book.volume_pages != asked.volume_pages
+    :mark(deed, :cancelled(_)) =>
+      register.deed(deed) is none or (is_new and register.is_cancelled(deed))
+    :mark(deed, :restored(_)) => is_new and not register.can_restore(deed)
+    :close(end) =>
+      is_new and not (register.books.get(end.book) is some(book) and book.has_deed_of(end.year))
+    :commit(name, date) =>
+      not (session.has_sound_drafts(name, register) and session.can_be_dated(name, date, register))
+  }
+}
+
+spec fn saves_refusal(decision: Decision, fingerprint: Str) -> Bool {
+  decision.entry is some(:refusal(refusal))
+    and refusal.fingerprint == fingerprint
+    and refusal.reason == decision.answer
 }
 
 spec fn carries_out(entry: Entry?, request: Request, register: Register) -> Bool {
@@ -144,6 +135,16 @@ spec fn is_done(request: Request, register: Register) -> Bool {
     :close(end) => register.books.get(end.book) is some(book) and book.is_closed(end.year)
     :commit(name, _) => register.commits.has(name)
   }
+}
+
+spec fn can_be_entered(entry: Entry?, register: Register, session: Session) -> Bool {
+  new = entry else return session.is_entered_in(register, [])
+  register.accepts(new)
+    and if new is :commit(commit) {
+      session.is_entered_in(register, commit.deeds)
+    } else {
+      session.is_entered_in(register, [])
+    }
 }
 
 fn grant(request: Request, register: Register, edit session: Session) -> Decision {
