@@ -114,6 +114,16 @@ spec fn adds_key<K: Key, V>(before: Map<K, V>, key: K, after: Map<K, V>) -> Bool
   }
 }
 
+// Each of the commit's deeds is under its own number and listed under the commit's name, and
+// nothing else has changed.
+spec fn adds_commit(before: Register, commit: Commit, after: Register) -> Bool {
+  gains(before.books, commit.deeds, after.books)
+    and every deed in commit.deeds { after.deed(deed.id()) == deed }
+    and adds_key(before.commits, commit.transaction, after.commits)
+    and after.commits[commit.transaction] == commit.deeds.map(deed => deed.id())
+    and identical(after, Register { ..before, books: after.books, commits: after.commits })
+}
+
 // Both have the book with this name, with the same size and deeds. Every other book is as it was.
 spec fn annotates_only(before: Map<Text, Book>, name: Str, after: Map<Text, Book>) -> Bool {
   before.get(name) is some(was)
@@ -248,14 +258,8 @@ pub fn Register.apply(edit self, entry: Entry) {
       and identical(self, Register { ..old self, books: @books })
   }
 
-  // A commit adds exactly its deeds, each under its own number, and lists them under its name.
-  claim if succeeds and entry is :commit(commit) {
-    gains(old @books, commit.deeds, @books)
-      and every deed in commit.deeds { @deed(deed.id()) == deed }
-      and adds_key(old @commits, commit.transaction, @commits)
-      and @commits[commit.transaction] == commit.deeds.map(deed => deed.id())
-      and identical(self, Register { ..old self, books: @books, commits: @commits })
-  }
+  // A commit adds exactly its deeds.
+  claim if succeeds and entry is :commit(commit) { adds_commit(old self, commit, self) }
 
   // A cancellation marks only the deed that it names.
   claim if succeeds and entry is :cancel(cancellation) {
@@ -300,12 +304,7 @@ fn Register.open_book(edit self, new_book: NewBook) {
 
 fn Register.add_deeds(edit self, commit: Commit) {
   claim succeeds == (old self).accepts(:commit(commit))
-  claim if succeeds {
-    gains(old @books, commit.deeds, @books)
-      and every deed in commit.deeds { @deed(deed.id()) == deed }
-      and adds_key(old @commits, commit.transaction, @commits)
-      and @commits[commit.transaction] == commit.deeds.map(deed => deed.id())
-  }
+  claim if succeeds { adds_commit(old self, commit, self) }
 
   if @commits.has(commit.transaction) { fail Misfit.repeated_commit }
   @commits[commit.transaction] = commit.deeds.map(deed => deed.id())
