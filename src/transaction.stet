@@ -10,31 +10,31 @@ pub type DraftPhrase = words(Text) | deed(DeedId) | placeholder(Placeholder)
 pub data Draft { book: Text, pages: Pages, wording: List<DraftPhrase> }
 
 // A draft or a revision, and what it replaced.
-data Step { index: Size, previous: Draft? }
+data Change { index: Size, previous: Draft? }
 
 // `drafts` is how they stood when it was set. Only proofs keep that copy.
-pub data Savepoint { name: Text, step_count: Size, drafts: ProofOnly<List<Draft?>> }
+pub data Savepoint { name: Text, change_count: Size, drafts: ProofOnly<List<Draft?>> }
 
 // The draft with placeholder n is at index n - 1. One that was rolled back leaves a none there.
 pub type Transaction {
   pub readonly drafts: List<Draft?> = [],
   pub readonly savepoints: List<Savepoint> = [],
-  steps: List<Step> = [],
-  // The drafts at first, and after each step.
+  changes: List<Change> = [],
+  // The drafts at first, and after each change.
   history: ProofOnly<List<List<Draft?>>> = proof_only([[]]),
 }
   // A placeholder that was rolled back never comes to stand for another draft.
   claim every method { keeps_rollbacks((old self).drafts, @drafts) }
-  // Undoing the steps leads back through the history, and each savepoint is a moment in it.
-  claim @history.size == @steps.size + 1 and are_same(@history[@steps.size], @drafts)
-  claim every k in 0..@steps.size {
-    @steps[k].index < @drafts.size and undoes(@steps[k], @history[k + 1], @history[k])
+  // Undoing the changes leads back through the history, and each savepoint is a moment in it.
+  claim @history.size == @changes.size + 1 and are_same(@history[@changes.size], @drafts)
+  claim every k in 0..@changes.size {
+    @changes[k].index < @drafts.size and undoes(@changes[k], @history[k + 1], @history[k])
   }
   claim every point in @savepoints {
-    point.step_count <= @steps.size and are_same(@history[point.step_count], point.drafts)
+    point.change_count <= @changes.size and are_same(@history[point.change_count], point.drafts)
   }
   claim every i in 0..@savepoints.size {
-    every j in i..@savepoints.size { @savepoints[i].step_count <= @savepoints[j].step_count }
+    every j in i..@savepoints.size { @savepoints[i].change_count <= @savepoints[j].change_count }
   }
 
 pub spec fn keeps_rollbacks(before: [Draft?], after: [Draft?]) -> Bool {
@@ -51,10 +51,10 @@ pub spec fn are_same(a: [Draft?], b: [Draft?]) -> Bool {
   every index: Size { draft_at(a, index) == draft_at(b, index) }
 }
 
-spec fn undoes(step: Step, after: [Draft?], before: [Draft?]) -> Bool {
-  draft_at(after, step.index) is not none and every index: Size {
+spec fn undoes(change: Change, after: [Draft?], before: [Draft?]) -> Bool {
+  draft_at(after, change.index) is not none and every index: Size {
     draft_at(before, index)
-      == if index == step.index { step.previous } else { draft_at(after, index) }
+      == if index == change.index { change.previous } else { draft_at(after, index) }
   }
 }
 
@@ -69,7 +69,7 @@ pub fn Transaction.add(edit self, take draft: Draft) -> Int {
   claim @drafts == old @drafts + [some(old draft)] and result == @drafts.size
   claim identical(@savepoints, old @savepoints)
 
-  @steps.push(Step { index: @drafts.size, previous: none })
+  @changes.push(Change { index: @drafts.size, previous: none })
   @drafts.push(draft)
   @history = proof_only(@history + [@drafts])
   @drafts.size
@@ -84,7 +84,7 @@ pub fn Transaction.revise(edit self, number: Int, take draft: Draft) -> Bool {
 
   if not (1 <= number <= @drafts.size) { return false }
   edit current = @drafts[number - 1] else return false
-  @steps.push(Step { index: number - 1, previous: replace(edit current, draft) })
+  @changes.push(Change { index: number - 1, previous: replace(edit current, draft) })
   @history = proof_only(@history + [@drafts])
   true
 }
@@ -92,7 +92,7 @@ pub fn Transaction.revise(edit self, number: Int, take draft: Draft) -> Bool {
 pub fn Transaction.set_savepoint(edit self, name: Str) {
   claim sets_savepoint(old self, name, self)
 
-  @savepoints.push(Savepoint { name, step_count: @steps.size, drafts: proof_only(@drafts) })
+  @savepoints.push(Savepoint { name, change_count: @changes.size, drafts: proof_only(@drafts) })
 }
 
 pub spec fn sets_savepoint(before: Transaction, name: Str, after: Transaction) -> Bool {
@@ -110,17 +110,17 @@ pub fn Transaction.roll_back_to(edit self, name: Str) -> Bool {
   claim if result { rolls_back_to(old self, name, self) } else { identical(self, old self) }
 
   at = @savepoints.find_last_where(point => point.name == name) else return false
-  step_count = @savepoints[at].step_count
+  change_count = @savepoints[at].change_count
   @savepoints.truncate(at + 1)
 
-  undone = @steps.split_off(step_count)
-  for k, step in reverse undone {
-    invariant are_same(@drafts, @history[step_count + k])
+  undone = @changes.split_off(change_count)
+  for k, change in reverse undone {
+    invariant are_same(@drafts, @history[change_count + k])
 
-    @drafts[step.index] = step.previous
+    @drafts[change.index] = change.previous
   }
 
-  @history = proof_only(@history[..step_count + 1])
+  @history = proof_only(@history[..change_count + 1])
   true
 }
 
