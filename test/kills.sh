@@ -1,6 +1,7 @@
 #!/bin/sh
 # Three clerks commit to one book at once, and are killed and started again until they finish.
 set -eu
+. "$(dirname "$0")/clerks.sh"
 
 "$PROGRAM" init office
 for clerk in ann bob cat; do
@@ -15,28 +16,18 @@ for clerk in ann bob cat; do
   }' > $clerk
 done
 
+start_clerks() {
+  for clerk in ann bob cat; do start "$PROGRAM" run office $clerk >> $clerk.told; done
+}
+
 for delay in 0.01 0.02 0.03 0.05 0.07 0.09 0.12 0.15; do
-  pids=
-  for clerk in ann bob cat; do
-    "$PROGRAM" run office $clerk >> $clerk.told &
-    pids="$pids $!"
-  done
-  sleep $delay
-  for pid in $pids; do
-    kill -9 $pid 2> /dev/null || true  # It may have finished.
-    code=0
-    wait $pid 2> /dev/null || code=$?
-    [ $code = 0 ] || [ $code = 137 ]
-  done
+  start_clerks
+  kill_after $delay 0
   "$PROGRAM" register office > /dev/null
 done
 
-pids=
-for clerk in ann bob cat; do
-  "$PROGRAM" run office $clerk >> $clerk.told &
-  pids="$pids $!"
-done
-for pid in $pids; do wait $pid; done
+start_clerks
+finish 0
 
 # The 600 commits made deeds 1 to 1200, and each deed that cites another names the one after it.
 "$PROGRAM" register office > register

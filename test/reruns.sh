@@ -2,6 +2,7 @@
 # Two clerks run one script at once, and are killed and started again. In each of its rounds, a
 # mortgage and a cancellation are refused, because the sale that they name is entered after them.
 set -eu
+. "$(dirname "$0")/clerks.sh"
 
 awk 'BEGIN {
   print "book sales 50\nbook loans 50"
@@ -14,36 +15,25 @@ awk 'BEGIN {
   }
 }' > script
 
-# Waits for a run, which has to end with one of the given exit codes.
-finish() {
-  code=0
-  wait "$1" 2> /dev/null || code=$?
-  [ $code = "$2" ] || [ $code = "${3:-$2}" ]
-}
-
-start_both() {
-  "$PROGRAM" run office script > ann.told & ann=$!
-  "$PROGRAM" run office script > bob.told & bob=$!
+start_clerks() {
+  for clerk in ann bob; do start "$PROGRAM" run office script > $clerk.told; done
 }
 
 "$PROGRAM" init office
 for delay in 0.01 0.02 0.03 0.05 0.07 0.09; do
-  start_both
-  sleep $delay
-  kill -9 $ann $bob 2> /dev/null || true  # They may have finished.
-  finish $ann 1 137
-  finish $bob 1 137
+  start_clerks
+  kill_after $delay 1
 done
 
-start_both
-finish $ann 1
-finish $bob 1
+start_clerks
+finish 1
 [ "$(grep -c ' refused: ' ann.told)" = 400 ]
 [ "$(grep -c ' refused: ' bob.told)" = 400 ]
 
 # The office is just what one undisturbed run makes.
 "$PROGRAM" init calm
-"$PROGRAM" run calm script > /dev/null & finish $! 1
+start "$PROGRAM" run calm script > /dev/null
+finish 1
 cmp calm/journal office/journal
 "$PROGRAM" register office > register
 [ "$(grep -c 'Mortgage' register)" = 200 ]

@@ -2,6 +2,7 @@
 # Three clerks race through forty years of one book, and are killed and started again. Each closes
 # a year when its own work there is done, so the others' late commits are refused.
 set -eu
+. "$(dirname "$0")/clerks.sh"
 
 "$PROGRAM" init office
 for clerk in 1 2 3; do
@@ -17,22 +18,17 @@ for clerk in 1 2 3; do
   }' > script$clerk
 done
 
-for delay in 0.01 0.02 0.03 0.05 0.07 never; do
-  pids=
-  for clerk in 1 2 3; do
-    "$PROGRAM" run office script$clerk >> $clerk.told &
-    pids="$pids $!"
-  done
-  if [ $delay != never ]; then
-    sleep $delay
-    kill -9 $pids 2> /dev/null || true  # They may have finished.
-  fi
-  for pid in $pids; do
-    code=0
-    wait $pid 2> /dev/null || code=$?
-    [ $code -le 1 ] || { [ $code = 137 ] && [ $delay != never ]; }
-  done
+start_clerks() {
+  for clerk in 1 2 3; do start "$PROGRAM" run office script$clerk >> $clerk.told; done
+}
+
+for delay in 0.01 0.02 0.03 0.05 0.07; do
+  start_clerks
+  kill_after $delay 0 1
 done
+
+start_clerks
+finish 0 1
 
 # The dates never go backwards, and every closing that a clerk was told of is in the register.
 "$PROGRAM" register office | sed 1d > register
