@@ -1,6 +1,7 @@
 import ./position { Position }
 
-fn with_sales() -> Register {
+// A register with the book `sales`, whose volumes have ten pages.
+pub fn with_sales() -> Register {
   var register = Register.new()
   register.apply(:book(NewBook { name: "sales", volume_pages: 10 }))
   register

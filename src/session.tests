@@ -1,12 +1,6 @@
 import ./numbering { BadDraft }
-import ./register { NewBook }
+import ./register { with_sales }
 import ./transaction { DraftPhrase }
-
-fn with_sales() -> Register {
-  var register = Register.new()
-  register.apply(:book(NewBook { name: "sales", volume_pages: 10 }))
-  register
-}
 
 fn with_open(names: [Str]) -> Session {
   var session = Session.new()
