@@ -266,146 +266,164 @@ fn printed(opened: Office, shelf: Shelf, year: Year?) -> Text {
   bytes.utf8_lossy().lines()[1..].join("\n")
 }
 
-fn model_draft(paper: Paper, name: Str, number: Int, desks: [Desk]) -> ModelDraft {
-  cited = paper.cites.map(cite => match cite {
-    :own(n) => "{name}#{n}"
-    :others(clerk, n) => "{desks[Int(clerk)].name}#{n}"
-    :deed(shelf, n) => "{shelf.name}/{n}"
-  })
-
-  ModelDraft { placeholder: "{name}#{number}", shelf: paper.shelf, pages: paper.pages, cited }
-}
-
 fn ModelDraft.words(self) -> Text {
   "{@shelf.name} {@pages} Deed{@cited.map(cited => " \{{cited}}").join("")}"
 }
 
 fn Runner.say(edit self, line: Str) -> Text { @run(line) else panic("a statement") }
 
-fn begin(edit runner: Runner, name: Str) -> Desk {
-  _ = runner.say("{name}: begin")
-  _ = runner.say("{name}: savepoint s")
-  Desk { name, saved: [(Point.s, [])] }
-}
-
-fn add_draft(edit runner: Runner, edit desk: Desk, draft: ModelDraft) {
-  expect runner.say("{desk.name}: draft {draft.words()}").ends_with(" {draft.placeholder}")
-  desk.issued += 1
-  desk.drafts.push(draft)
-}
-
 // Returns none for a refusal.
 fn Runner.ask(edit self, line: Str) -> Text? {
   @run(line) catch Refused(_) { none }
 }
 
-fn cancel(edit runner: Runner, edit model: Model, deed: Str, reason: Int) {
-  expect runner.ask("cancel {deed} Reason {reason}") == model.cancel(deed, "Reason {reason}")
+// The engine beside the model. Each of its actions is taken in both, which have to agree.
+type Trial {
+  runner: Runner,
+  model: Model = Model {},
+  desks: Map<Clerk, Desk> = Map(),
+  begun: Int = 0,
 }
 
-fn restore(edit runner: Runner, edit model: Model, deed: Str, reason: Int) {
-  expect runner.ask("restore {deed} Reason {reason}") == model.restore(deed, "Reason {reason}")
-}
-
-fn compare_with_model(take actions: List<(Clerk, Action)>, uses_dates: Bool) {
-  for clerk in Clerk.all { actions.push((clerk, :commit(none))) }
-
+fn Trial.new() -> Trial {
   journal.create("office")
-  var runner = Runner.new(office.open("office")), model = Model {}
-  for shelf in Shelf.all { _ = runner.say("book {shelf.name} {volume_pages}") }
-  var desks: List<Desk> = [begin(edit runner, "ann"), begin(edit runner, "bob")]
+  var trial = Trial { runner: Runner.new(office.open("office")) }
+  for shelf in Shelf.all { _ = trial.runner.say("book {shelf.name} {volume_pages}") }
+  for clerk in Clerk.all { trial.begin(clerk) }
+  trial
+}
 
-  for turn, (clerk, action) in actions {
-    var desk = desks[Int(clerk)]
-    name = copy desk.name
-    date = if uses_dates and action is :commit(some(day)) { day.text } else { "" }
-    objections = model.objections(desk.drafts, date)
-    match action {
-      :draft(paper) =>
-        add_draft(edit runner, edit desk, model_draft(paper, name, desk.issued + 1, desks))
-      :draft_plain(shelf, pages) => {
-        draft = model_draft(Paper { shelf, pages, cites: [] }, name, desk.issued + 1, desks)
-        add_draft(edit runner, edit desk, draft)
-      }
-      :draft_citing(shelf, count) => {
-        own = desk.drafts.last_items(count).map(draft => draft.placeholder)
-        cited = own + model.citable.keys().last_items(count)
-        draft = ModelDraft { placeholder: "{name}#{desk.issued + 1}", shelf, pages: 2, cited }
-        add_draft(edit runner, edit desk, draft)
-      }
-      :revise(number, paper) => {
-        draft = model_draft(paper, name, number, desks)
-        line = "{name}: revise #{number} {draft.words()}"
-        if desk.drafts.find_where(own => own.placeholder == draft.placeholder) is some(at) {
-          _ = runner.say(line)
-          desk.drafts[at] = draft
-        } else {
-          expect runner.say(line) fails session.Misstep.no_draft(_)
-        }
-      }
-      :savepoint(point) => {
-        _ = runner.say("{name}: savepoint {point.name}")
-        desk.saved.push((point, desk.drafts))
-      }
-      :roll_back_to(point) => {
-        line = "{name}: rollback {point.name}"
-        if desk.saved.find_last_where(saved => saved.0 == point) is some(at) {
-          _ = runner.say(line)
-          desk.saved.truncate(at + 1)
-          desk.drafts = desk.saved[at].1
-        } else {
-          expect runner.say(line) fails session.Misstep.no_savepoint(_)
-        }
-      }
-      :roll_back => {
-        _ = runner.say("{name}: rollback")
-        desk = begin(edit runner, "{clerk.name}{turn}")
-      }
-      :commit(_) if not model.can_commit(desk.drafts) => expect runner.say(
-        "{name}: commit {date}"
-      ) fails Refused { .. }
-      :commit(_) if not objections.is_empty() => expect runner.say(
-        "{name}: commit {date}"
-      ) fails Refused(refused) and objections.has(refused.reason)
-      :commit(_) => {
-        for draft in desk.drafts { model.commit(draft, date) }
-        expect runner.say("{name}: commit {date}").lines()[1..].join("\n")
-          == desk.drafts
-            .map(draft => "  {draft.placeholder} is {model.citation(draft.placeholder)}")
-            .join("\n")
-        desk = begin(edit runner, "{clerk.name}{turn}")
-      }
-      :close(shelf, year) => {
-        model.close(shelf, year)
-        line = "close {shelf.name} {year}"
-        if model.closing(shelf, year) is some(closing) {
-          expect runner.say(line) == "{shelf.name} is closed for {closing}"
-        } else {
-          expect runner.say(line) fails Refused { .. }
-        }
-      }
-      :cancel(shelf, number, reason) =>
-        cancel(edit runner, edit model, "{shelf.name}/{number}", reason)
-      :cancel_recent(shelf, back, reason) => {
-        number = model.deeds.count(deed => deed.shelf == shelf) + 1 - back
-        if number >= 1 {
-          cancel(edit runner, edit model, "{shelf.name}/{number}", reason)
-        }
-      }
-      :restore(shelf, number, reason) =>
-        restore(edit runner, edit model, "{shelf.name}/{number}", reason)
-      :restore_cancelled(shelf, choice, reason) => {
-        deeds = model.deeds.filter(deed => deed.shelf == shelf)
-        numbers = List.filled_by(deeds.size, i => i + 1).filter(n => deeds[n - 1].is_cancelled)
-        if not numbers.is_empty() {
-          restore(edit runner, edit model, "{shelf.name}/{numbers[choice % numbers.size]}", reason)
-        }
-      }
-    }
+fn Trial.begin(edit self, clerk: Clerk) {
+  @begun += 1
+  name = "{clerk.name}{@begun}"
+  _ = @runner.say("{name}: begin")
+  _ = @runner.say("{name}: savepoint s")
+  @desks[clerk] = Desk { name, saved: [(Point.s, [])] }
+}
 
-    desks[Int(clerk)] = desk
+// Gives the engine a statement of the clerk's transaction.
+fn Trial.say(edit self, clerk: Clerk, words: Str) -> Text {
+  @runner.say("{@desks[clerk].name}: {words}")
+}
+
+fn Trial.cited_by(self, clerk: Clerk, paper: Paper) -> List<Text> {
+  paper.cites.map(cite => match cite {
+    :own(n) => "{@desks[clerk].name}#{n}"
+    :others(other, n) => "{@desks[other].name}#{n}"
+    :deed(shelf, n) => "{shelf.name}/{n}"
+  })
+}
+
+// Returns the clerk's latest drafts, and the latest of what's been committed.
+fn Trial.latest_citable(self, clerk: Clerk, count: Small) -> List<Text> {
+  own = @desks[clerk].drafts.last_items(count).map(draft => draft.placeholder)
+  own + @model.citable.keys().last_items(count)
+}
+
+fn Trial.draft(edit self, clerk: Clerk, shelf: Shelf, pages: Int, cited: List<Text>) {
+  @desks[clerk].issued += 1
+  placeholder = "{@desks[clerk].name}#{@desks[clerk].issued}"
+  draft = ModelDraft { placeholder, shelf, pages, cited }
+  expect @say(clerk, "draft {draft.words()}").ends_with(" {placeholder}")
+  @desks[clerk].drafts.push(draft)
+}
+
+fn Trial.revise(edit self, clerk: Clerk, number: Int, paper: Paper) {
+  placeholder = "{@desks[clerk].name}#{number}"
+  cited = @cited_by(clerk, paper)
+  draft = ModelDraft { placeholder, shelf: paper.shelf, pages: paper.pages, cited }
+  words = "revise #{number} {draft.words()}"
+  if @desks[clerk].drafts.find_where(own => own.placeholder == placeholder) is some(at) {
+    _ = @say(clerk, words)
+    @desks[clerk].drafts[at] = draft
+  } else {
+    expect @say(clerk, words) fails session.Misstep.no_draft(_)
   }
+}
 
+fn Trial.set_savepoint(edit self, clerk: Clerk, point: Point) {
+  _ = @say(clerk, "savepoint {point.name}")
+  edit desk = @desks[clerk]
+  desk.saved.push((point, desk.drafts))
+}
+
+fn Trial.roll_back_to(edit self, clerk: Clerk, point: Point) {
+  words = "rollback {point.name}"
+  if @desks[clerk].saved.find_last_where(saved => saved.0 == point) is some(at) {
+    _ = @say(clerk, words)
+    edit desk = @desks[clerk]
+    desk.saved.truncate(at + 1)
+    desk.drafts = desk.saved[at].1
+  } else {
+    expect @say(clerk, words) fails session.Misstep.no_savepoint(_)
+  }
+}
+
+fn Trial.roll_back(edit self, clerk: Clerk) {
+  _ = @say(clerk, "rollback")
+  @begin(clerk)
+}
+
+fn Trial.commit(edit self, clerk: Clerk, date: Str) {
+  drafts = @desks[clerk].drafts
+  objections = @model.objections(drafts, date)
+  words = "commit {date}"
+  if not @model.can_commit(drafts) {
+    expect @say(clerk, words) fails Refused { .. }
+  } else if not objections.is_empty() {
+    expect @say(clerk, words) fails Refused(refused) and objections.has(refused.reason)
+  } else {
+    for draft in drafts { @model.commit(draft, date) }
+    receipt = drafts.map(draft => "  {draft.placeholder} is {@model.citation(draft.placeholder)}")
+    expect @say(clerk, words).lines()[1..].join("\n") == receipt.join("\n")
+    @begin(clerk)
+  }
+}
+
+fn Trial.close(edit self, shelf: Shelf, year: Year) {
+  @model.close(shelf, year)
+  expect @runner.ask("close {shelf.name} {year}")
+    == @model.closing(shelf, year).map(closing => "{shelf.name} is closed for {closing}")
+}
+
+fn Trial.cancel(edit self, shelf: Shelf, number: Int, reason: Int) {
+  deed = "{shelf.name}/{number}"
+  expect @runner.ask("cancel {deed} Reason {reason}") == @model.cancel(deed, "Reason {reason}")
+}
+
+fn Trial.restore(edit self, shelf: Shelf, number: Int, reason: Int) {
+  deed = "{shelf.name}/{number}"
+  expect @runner.ask("restore {deed} Reason {reason}") == @model.restore(deed, "Reason {reason}")
+}
+
+fn Trial.play(edit self, clerk: Clerk, action: Action, uses_dates: Bool) {
+  match action {
+    :draft(paper) => @draft(clerk, paper.shelf, paper.pages, @cited_by(clerk, paper))
+    :draft_plain(shelf, pages) => @draft(clerk, shelf, pages, [])
+    :draft_citing(shelf, count) => @draft(clerk, shelf, 2, @latest_citable(clerk, count))
+    :revise(number, paper) => @revise(clerk, number, paper)
+    :savepoint(point) => @set_savepoint(clerk, point)
+    :roll_back_to(point) => @roll_back_to(clerk, point)
+    :roll_back => @roll_back(clerk)
+    :commit(some(day)) if uses_dates => @commit(clerk, day.text)
+    :commit(_) => @commit(clerk, "")
+    :close(shelf, year) => @close(shelf, year)
+    :cancel(shelf, number, reason) => @cancel(shelf, number, reason)
+    :cancel_recent(shelf, back, reason) => {
+      number = @model.deeds.count(deed => deed.shelf == shelf) + 1 - back
+      if number >= 1 { @cancel(shelf, number, reason) }
+    }
+    :restore(shelf, number, reason) => @restore(shelf, number, reason)
+    :restore_cancelled(shelf, choice, reason) => {
+      deeds = @model.deeds.filter(deed => deed.shelf == shelf)
+      numbers = List.filled_by(deeds.size, i => i + 1).filter(n => deeds[n - 1].is_cancelled)
+      if not numbers.is_empty() { @restore(shelf, numbers[choice % numbers.size], reason) }
+    }
+  }
+}
+
+// Opens the office afresh, and compares each book's register and binder's copies with the model's.
+fn compare_listings(model: Model) {
   reopened = office.open("office")
   expect reopened.register.books.size == Shelf.all.size
   for shelf in Shelf.all {
@@ -416,6 +434,13 @@ fn compare_with_model(take actions: List<(Clerk, Action)>, uses_dates: Bool) {
       expect printed(reopened, shelf, year) == bound_lines(lines, year).join("\n")
     }
   }
+}
+
+fn compare_with_model(actions: [(Clerk, Action)], uses_dates: Bool) {
+  var trial = Trial.new()
+  for (clerk, action) in actions { trial.play(clerk, action, uses_dates) }
+  for clerk in Clerk.all { trial.commit(clerk, "") }
+  compare_listings(trial.model)
 }
 
 test "the engine agrees with a plain model" (actions: List<(Clerk, Action)>) {
