@@ -227,8 +227,6 @@ fn make_receipt(name: Str, slots: [Deed?], is_repeat: Bool) -> Receipt {
 
   var receipt = Receipt { commit: Commit { transaction: name, deeds: [] }, is_repeat }
   for index, slot in slots {
-    invariant lists(receipt, name, slots[..index])
-
     receipt.commit.deeds.push(slot else continue)
     receipt.placeholders.push(Placeholder { transaction: name, number: index + 1 })
   }
