@@ -238,8 +238,8 @@ back. Before `run` or `register` shows anything that rests on it, it replaces th
 copy and moves the head up, while other runs wait. That takes the right to write in the office, and
 room for the copy. If it can't be done, the command exits with 3.
 
-Each command reads the whole journal into memory. A million deeds take 200 MB on disk, and about a
-second and up to 1 GB of memory to read. A torn line costs a run about one reading of it, however
+`run` and `register` read the whole journal into memory. A million deeds take 200 MB on disk, and
+about a second and up to 1 GB of memory to read. A torn line costs a run about one reading of it, however
 many statements its script has. A script that's an ordinary file is held in memory too.
 
 ## Line endings, pipes and saving a script
@@ -280,7 +280,8 @@ don't rule out every panic, such as one for lack of memory. These commands check
   refusal touches no book.
 
 These rest on a check that the program makes of every entry, both when it's new and whenever the
-journal is read. So they also hold for a journal that the program didn't write.
+journal is read. It checks each deed's position, date and citations, and that each cancellation,
+restoration and closing is allowed. So they also hold for a journal that the program didn't write.
 
 **A transaction enters what was drafted** (`src/session.stet` and `src/numbering.stet`).
 - A commit under a new name makes one deed for each remaining draft, of the same book and length, with
